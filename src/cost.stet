@@ -1,0 +1,42 @@
+// Prices a route from the tape's geometry, without running the drive.
+import ./drive
+import ./tape { File, Spot }
+
+// The time to get from where one read ends to where the next begins.
+pub inline fn hop_ms(from: Spot, to: Spot) -> Int {
+  (to.offset - from.offset).abs() * tape.wind_ms_per_block
+    + reversals(from, to) * tape.reversal_ms
+    + Int(from.wrap != to.wrap) * tape.wrap_change_ms
+    + Int(tape.band_of(from.wrap) != tape.band_of(to.wrap)) * tape.band_change_ms
+}
+
+// This is what makes a hop cost more one way than the other. A target that's read in the direction
+// that the tape is already moving needs no reversal if it's ahead, and two if it's behind.
+inline fn reversals(from: Spot, to: Spot) -> Int {
+  is_outward = tape.runs_outward(from.wrap)
+  if is_outward != tape.runs_outward(to.wrap) { return 1 }
+  is_behind = if is_outward { to.offset < from.offset } else { to.offset > from.offset }
+  2 * Int(is_behind)
+}
+
+// The time to read a file, including the turn at the end of each wrap that it runs over.
+pub fn read_ms(file: File) -> Int {
+  first = file.start().wrap
+  last = file.end().wrap
+  file.blocks * tape.read_ms_per_block
+    + (last - first) * (tape.reversal_ms + tape.wrap_change_ms)
+    + (tape.band_of(last) - tape.band_of(first)) * tape.band_change_ms
+}
+
+// The time for a whole recall, from the load point and back to it.
+pub fn predict_ms(order: [File]) -> Int {
+  tested claim result == drive.replay(order)
+
+  var head = tape.load_point, total = 0
+  for file in order {
+    total += hop_ms(head, file.start()) + read_ms(file)
+    head = file.end()
+  }
+
+  total + hop_ms(head, tape.load_point)
+}
