@@ -1,0 +1,60 @@
+// Which files are on the tape, and the two kinds of text that name them.
+//
+// A catalogue has a line for each file: its name, address and size in blocks, with tabs between. A
+// list has a name on each line, and anything after a tab is ignored, so a plan is a list too.
+import ./tape { Address, BlockCount, File }
+
+pub type Catalogue { by_name: Map<Text, File> }
+
+pub table Problem | message: Str {
+  bad_columns     | "expected a name, an address and a size, with tabs between"
+  bad_name        | "a name can't be blank or have control characters"
+  bad_address     | "the address isn't a block on the tape"
+  bad_size        | "the size isn't a number of blocks that a tape can hold"
+  past_the_end    | "the file runs past the end of the tape"
+  repeated_name   | "an earlier file has the same name"
+  unknown_file    | "the catalogue has no file of this name"
+}
+
+pub data BadLine { number: Int, problem: Problem }
+
+pub fn Catalogue.parse(text: Str) -> Catalogue {
+  var by_name = Map<Text, File>()
+  for index, line in text.lines() {
+    if is_blank_or_comment(line) { continue }
+    file = parse_file(line) catch problem { fail BadLine { number: index + 1, problem } }
+    if by_name.has(file.name) { fail BadLine { number: index + 1, problem: :repeated_name } }
+    by_name[file.name] = file
+  }
+
+  Catalogue { by_name }
+}
+
+// Returns the file that each line of a list names, in the list's order.
+pub fn Catalogue.look_up(self, list: Str) -> List<File> {
+  var files = List<File>()
+  for index, line in list.lines() {
+    if is_blank_or_comment(line) { continue }
+    (name, _) = line.cut('\t')
+    file = @by_name.get(name) else fail BadLine { number: index + 1, problem: :unknown_file }
+    files.push(file)
+  }
+
+  files
+}
+
+// A comment needs the space, so that a file such as #12.tif isn't taken for one.
+fn is_blank_or_comment(line: Str) -> Bool { line.is_blank() or line.starts_with("# ") }
+
+fn parse_file(line: Str) -> File {
+  [name, address_text, blocks_text] = line.split('\t').list() else fail Problem.bad_columns
+  if name.is_blank() or name.char_list().any(c => c.is_unsafe_to_print()) { fail Problem.bad_name }
+  address = parse_address(address_text) else fail Problem.bad_address
+  blocks = parse_block_count(blocks_text) else fail Problem.bad_size
+  if address + blocks > tape.capacity { fail Problem.past_the_end }
+  File { name, address, blocks }
+}
+
+fn parse_address(text: Str) -> Address? { Address.of(try text.to_int()) }
+
+fn parse_block_count(text: Str) -> BlockCount? { BlockCount.of(try text.to_int()) }

@@ -1,0 +1,53 @@
+const sample = "# name\taddress\tblocks\n\ncore a\t0\t10\r\n#12.tif\t10399999\t1"
+
+fn names_in(list: Str) -> List<Text> {
+  Catalogue.parse(sample).look_up(list).map(file => file.name)
+}
+
+test "a name leads to its file" {
+  expect Catalogue.parse(sample).look_up("core a")
+    == [File { name: "core a", address: 0, blocks: 10 }]
+}
+
+test "a list keeps its order and its repeats" {
+  expect names_in("#12.tif\ncore a\n#12.tif\n") == ["#12.tif", "core a", "#12.tif"]
+}
+
+test "a list can have comments, blank lines and more columns" {
+  expect names_in("# wanted\n\ncore a\t3\t4\r\n") == ["core a"]
+}
+
+test "a name has to match exactly" {
+  expect names_in(
+    "core a\n\n{each("core", "core a ", "Core a", "\tcore a", "#wanted")}"
+  ) fails BadLine { number: 3, problem: :unknown_file }
+}
+
+fn problem_with(line: Str) -> Problem? {
+  _ = Catalogue.parse("first\t0\t1\n{line}") catch bad_line {
+    expect bad_line.number == 2
+    return bad_line.problem
+  }
+
+  none
+}
+
+test "a bad line in a catalogue is refused" {
+  expect problem_with(each("a 1 1", "a\t1", "a\t1\t1\t1")) == :bad_columns
+  expect problem_with(each("\t1\t1", " \t1\t1", "a\u{1b}\t1\t1")) == :bad_name
+  expect problem_with("a\t{each("-1", "10400000", "x", "")}\t1") == :bad_address
+  expect problem_with("a\t1\t{each("0", "1.5", "9223372036854775807")}") == :bad_size
+  expect problem_with("a\t10399999\t2") == :past_the_end
+  expect problem_with("first\t5\t1") == :repeated_name
+}
+
+test "files may share blocks" { expect problem_with("second\t0\t1") is none }
+
+test "a damaged catalogue is read or refused, without a panic" (position: u8, byte: u8) {
+  var damaged = copy sample.bytes
+  damaged[Int(position) % damaged.size] = byte
+  _ = Catalogue.parse(damaged.utf8_lossy()) catch bad_line {
+    expect 1 <= bad_line.number <= 5
+    return
+  }
+}
