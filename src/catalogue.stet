@@ -30,6 +30,8 @@ pub fn Catalogue.parse(text: Str) -> Catalogue {
   Catalogue { by_name }
 }
 
+pub fn Catalogue.files(self) -> List<File> { @by_name.values() }
+
 // Returns the file that each line of a list names, in the list's order.
 pub fn Catalogue.look_up(self, list: Str) -> List<File> {
   var files = List<File>()
@@ -42,6 +44,14 @@ pub fn Catalogue.look_up(self, list: Str) -> List<File> {
 
   files
 }
+
+pub fn catalogue_text(files: [File]) -> Text {
+  var text = "# name\taddress\tblocks\n"
+  for file in files { text.add("{file.name}\t{file.address}\t{file.blocks}\n") }
+  text
+}
+
+pub fn list_text(files: [File]) -> Text { files.map(file => "{file.name}\n").join("") }
 
 // A comment needs the space, so that a file such as #12.tif isn't taken for one.
 fn is_blank_or_comment(line: Str) -> Bool { line.is_blank() or line.starts_with("# ") }

@@ -4,13 +4,25 @@ import io
 import system
 import ./catalogue { BadLine, Catalogue }
 import ./drive
+import ./made_up
 import ./report
 import ./tape { File }
 
 // Orders the reads of a tape recall so that the drive spends little time winding.
 type Command =
+  | catalogue(MakeUp)                    // print a made-up catalogue of a full tape
+  | sample(catalogue: cli.File, Sample)  // print a list of files picked at random
   // time the listed reads on the simulated drive
   | replay(catalogue: cli.File, list: cli.FileOrDash)
+
+data MakeUp {
+  seed: Int = 1,  // the same seed gives the same tape
+}
+
+data Sample {
+  count: Size = 1000,  // how many files to pick
+  seed: Int = 1,       // the same seed picks the same files
+}
 
 Command is cli.Cli
 
@@ -34,6 +46,8 @@ fn main() -> u8 {
 
 fn run(command: Command) -> Text {
   match command {
+    :catalogue(options) => catalogue.catalogue_text(made_up.catalogue(options.seed))
+    :sample(catalogue_file, options) => sample(read_catalogue(catalogue_file).files(), options)
     :replay(catalogue_file, list) => {
       order = read_list(read_catalogue(catalogue_file), list)
       "{report.clock_time(drive.replay(order))}\n"
@@ -41,15 +55,23 @@ fn run(command: Command) -> Text {
   }
 }
 
+fn sample(files: [File], options: Sample) -> Text {
+  if options.count > files.size {
+    fail BadInput { message: "the catalogue has only {files.size.with_noun("file", "files")}" }
+  }
+
+  catalogue.list_text(made_up.requests(files, options.count, options.seed))
+}
+
 fn read_catalogue(file: cli.File) -> Catalogue {
   text = read_text(io.reader(file.path()), file.text())
   Catalogue.parse(text) catch line { fail bad_line(file.text(), line) }
 }
 
-fn read_list(catalogue: Catalogue, list: cli.FileOrDash) -> List<File> {
+fn read_list(known: Catalogue, list: cli.FileOrDash) -> List<File> {
   source = if list.file() is none { "standard input" } else { list.text() }
   text = read_text(io.reader_or_stdin(list.path()), source)
-  catalogue.look_up(text) catch line { fail bad_line(source, line) }
+  known.look_up(text) catch line { fail bad_line(source, line) }
 }
 
 fn read_text(take reader: io.Reader, source: Str) -> Text {

@@ -18,6 +18,14 @@ test "replay times the reads as they're listed" with scenarios {
   })
 }
 
+test "sample picks files from the catalogue" with scenarios {
+  with_tool(() => {
+    expect run_command("sample tape --count 3").stdout.lines().sorted() == ["a", "b", "c"]
+    expect run_command("sample tape --count 0") == CommandResult {}
+    expect run_command("sample tape --count 4") == refusal(1, "the catalogue has only 3 files")
+  })
+}
+
 test "bad input is refused, and nothing is printed" with scenarios {
   with_tool(() => {
     expect run_command("replay tape -", input: "a\nz\n")

@@ -10,3 +10,7 @@ echo z | "$PROGRAM" replay tape - > out 2> err || code=$?
 [ "$code" = 1 ]
 [ ! -s out ]
 grep -q 'no file of this name' err
+
+"$PROGRAM" catalogue > tape
+"$PROGRAM" sample tape > wanted
+[ "$(sort -u wanted | wc -l)" -eq 1000 ]
