@@ -5,13 +5,15 @@ import system
 import ./catalogue { BadLine, Catalogue }
 import ./drive
 import ./made_up
+import ./plan { Plan }
 import ./report
 import ./tape { File }
 
 // Orders the reads of a tape recall so that the drive spends little time winding.
 type Command =
-  | catalogue(MakeUp)                    // print a made-up catalogue of a full tape
-  | sample(catalogue: cli.File, Sample)  // print a list of files picked at random
+  | plan(catalogue: cli.File, list: cli.FileOrDash)  // order the listed files, and predict the time
+  | catalogue(MakeUp)                                // print a made-up catalogue of a full tape
+  | sample(catalogue: cli.File, Sample)              // print a list of files picked at random
   // time the listed reads on the simulated drive
   | replay(catalogue: cli.File, list: cli.FileOrDash)
 
@@ -46,6 +48,10 @@ fn main() -> u8 {
 
 fn run(command: Command) -> Text {
   match command {
+    :plan(catalogue_file, list) => {
+      requested = read_list(read_catalogue(catalogue_file), list)
+      report.plan_text(Plan.new(requested))
+    }
     :catalogue(options) => catalogue.catalogue_text(made_up.catalogue(options.seed))
     :sample(catalogue_file, options) => sample(read_catalogue(catalogue_file).files(), options)
     :replay(catalogue_file, list) => {

@@ -10,6 +10,41 @@ fn refusal(exit_code: u8, message: Str) -> CommandResult {
   CommandResult { exit_code, stderr: "tape-recall: {message}\n" }
 }
 
+test "plan prints the order, and its time beside the simpler orders'" with scenarios {
+  with_tool(() => {
+    expected = """
+      # name\twrap\toffset\thop_ms
+      a\t0\t0\t0
+      b\t0\t10\t0
+      c\t1\t1000\t4940
+
+      # 3 files            winding      reading        total
+      # this plan      0:00:09.740  0:00:00.390  0:00:10.130
+      # address order  0:00:09.740  0:00:00.390  0:00:10.130
+      # request order  0:00:19.860  0:00:00.390  0:00:20.250
+
+      """
+    expect run_command("plan tape wanted") == CommandResult { stdout: expected }
+  })
+}
+
+type Name = a | b | c
+
+test "the printed plan has each file once, and replays in the printed time" (names: List<Name>)
+    with scenarios {
+  with_tool(() => {
+    wanted = names.map(name => name.name)
+    printed = run_command("plan tape -", input: wanted.join("\n")).stdout
+    reads = printed.lines().filter(line => not line.is_empty() and not line.starts_with("# "))
+    expect reads.map(line => line.cut('\t').0).sorted() == Set.of(wanted).keys().sorted()
+
+    summary =
+      printed.lines().first_where(line => line.starts_with("# this plan")) else panic("no time")
+    replayed = run_command("replay tape -", input: printed).stdout
+    expect summary.ends_with(" {replayed.trim()}")
+  })
+}
+
 test "replay times the reads as they're listed" with scenarios {
   with_tool(() => {
     expect run_command("replay tape wanted") == CommandResult { stdout: "0:00:20.250\n" }
@@ -28,7 +63,7 @@ test "sample picks files from the catalogue" with scenarios {
 
 test "bad input is refused, and nothing is printed" with scenarios {
   with_tool(() => {
-    expect run_command("replay tape -", input: "a\nz\n")
+    expect run_command("{each("plan", "replay")} tape -", input: "a\nz\n")
       == refusal(1, "standard input, line 2: the catalogue has no file of this name")
     expect run_command("replay wanted wanted")
       == refusal(1, "wanted, line 1: expected a name, an address and a size, with tabs between")

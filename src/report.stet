@@ -1,4 +1,41 @@
 // Words the results for the person who asked.
+import unicode
+import ./cost
+import ./plan { Plan, Route }
+import ./tape { File }
+
+// All but the files' lines are comments, so the whole text can be given to `replay`.
+pub fn plan_text(plan: Plan) -> Text { order_text(plan.chosen.order) + comparison_text(plan) }
+
+fn order_text(order: [File]) -> Text {
+  var text = "# name\twrap\toffset\thop_ms\n", head = tape.load_point
+  for file in order {
+    start = file.start()
+    text.add("{file.name}\t{start.wrap}\t{start.offset}\t{cost.hop_ms(head, start)}\n")
+    head = file.end()
+  }
+
+  text
+}
+
+fn comparison_text(plan: Plan) -> Text {
+  table_text = unicode.format_table(
+    [
+      ["# {plan.chosen.order.size.with_noun("file", "files")}", "winding", "reading", "total"],
+      comparison_row("this plan", plan.chosen),
+      comparison_row("address order", plan.by_address),
+      comparison_row("request order", plan.by_request),
+    ],
+    [:left, :right, :right, :right],
+  )
+
+  "\n{table_text}"
+}
+
+fn comparison_row(label: Str, route: Route) -> List<Text> {
+  reading_ms = route.order.sum(file => cost.read_ms(file))
+  ["# {label}", clock_time(route.ms - reading_ms), clock_time(reading_ms), clock_time(route.ms)]
+}
 
 // Returns hours, minutes and seconds. It isn't rounded, so equal times look equal and no others do.
 pub fn clock_time(ms: Int) -> Text {

@@ -1,0 +1,38 @@
+import ./fixtures { Crowded, file_at }
+
+// The spec's three rules, judged by the drive and not by the planner's own figures.
+fn check_rules(requested: [File]) {
+  plan = Plan.new(requested)
+  order = plan.chosen.order
+  expect requested.all(wanted => order.count(file => file == wanted) == 1)
+  expect order.all(file => requested.has(file))
+
+  for route in [plan.chosen, plan.by_address, plan.by_request] {
+    expect route.ms == drive.replay(route.order)
+  }
+
+  var once_each = List<File>()
+  for file in requested { once_each.push_unique(file) }
+  expect plan.by_request.order == once_each
+  expect plan.by_address.order == once_each.sorted_by(file => file.address)
+  expect drive.replay(order) <= drive.replay(requested)
+  expect drive.replay(order) <= drive.replay(plan.by_request.order)
+  expect drive.replay(order) <= drive.replay(plan.by_address.order)
+}
+
+test "the rules hold for any files" (requested: List<File>) { check_rules(requested) }
+
+test "the rules hold for files that touch, tie and repeat" (crowd: List<Crowded>) {
+  check_rules(crowd.map(crowded => crowded.file()))
+}
+
+test "an empty request has an empty plan" {
+  plan = Plan.new([])
+  expect plan.chosen.order.is_empty() and plan.chosen.ms == 0
+}
+
+test "a file that's requested twice is read once" {
+  (a, b) = (file_at(0, 10), file_at(10, 10))
+  plan = Plan.new([b, a, b])
+  expect plan.chosen.order == [a, b] and plan.by_request.order == [b, a]
+}
