@@ -4,10 +4,14 @@ import ./tape { File, Spot }
 
 // The time to get from where one read ends to where the next begins.
 pub inline fn hop_ms(from: Spot, to: Spot) -> Int {
-  (to.offset - from.offset).abs() * tape.wind_ms_per_block
+  wind_ms(from, to)
     + reversals(from, to) * tape.reversal_ms
     + Int(from.wrap != to.wrap) * tape.wrap_change_ms
     + Int(tape.band_of(from.wrap) != tape.band_of(to.wrap)) * tape.band_change_ms
+}
+
+pub inline fn wind_ms(from: Spot, to: Spot) -> Int {
+  (to.offset - from.offset).abs() * tape.wind_ms_per_block
 }
 
 // This is what makes a hop cost more one way than the other. A target that's read in the direction

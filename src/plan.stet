@@ -1,6 +1,7 @@
 // Chooses the order of a recall.
 import ./cost
 import ./drive
+import ./greedy
 import ./tape { File }
 
 // An order of reads, and the time that it's predicted to take.
@@ -13,7 +14,16 @@ pub fn Route.new(take order: List<File>) -> Route { Route { ms: cost.predict_ms(
 pub fn Plan.new(requested: [File]) -> Plan {
   by_request = Route.new(first_mentions(requested))
   by_address = Route.new(by_request.order.sorted_by(file => file.address))
-  Plan { chosen: faster(by_request, by_address), by_address, by_request }
+  nearest_first = by_request.rearranged(greedy.turns(by_request.order))
+  Plan { chosen: faster(faster(by_request, by_address), nearest_first), by_address, by_request }
+}
+
+// A search only says when each file's turn comes, so no slip in one can lose or repeat a file.
+fn Route.rearranged(self, turn_of: [Int]) -> Route {
+  require turn_of.size == @order.size
+
+  positions = List.filled_by(@order.size, at => at).sorted_by(at => turn_of[at])
+  Route.new(positions.map(at => @order[at]))
 }
 
 fn faster(take first: Route, take second: Route) -> Route {

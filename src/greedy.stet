@@ -1,0 +1,16 @@
+// Builds a first route, by always reading next whichever file is cheapest to reach.
+import ./nearby { StartIndex }
+import ./tape { File }
+
+// Returns each file's turn, where 0 is read first.
+pub fn turns(files: [File]) -> List<Int> {
+  var unread = StartIndex.new(files), turn_of = List.filled(files.size, 0), head = tape.load_point
+  for turn in 0..files.size {
+    next = unread.cheapest_hops(head, 1)[0].file
+    unread.remove(next, files[next].start())
+    turn_of[next] = turn
+    head = files[next].end()
+  }
+
+  turn_of
+}
