@@ -4,9 +4,10 @@ import ./tape { File }
 
 // Returns each file's turn, where 0 is read first.
 pub fn turns(files: [File]) -> List<Int> {
-  var unread = StartIndex.new(files), turn_of = List.filled(files.size, 0), head = tape.load_point
+  var unread = StartIndex.new(files.map(file => file.start()))
+  var turn_of = List.filled(files.size, 0), head = tape.load_point
   for turn in 0..files.size {
-    next = unread.cheapest_hops(head, 1)[0].file
+    next = unread.cheapest_hops(head, 1)[0].to
     unread.remove(next, files[next].start())
     turn_of[next] = turn
     head = files[next].end()

@@ -1,24 +1,24 @@
-// Finds the files that are cheapest to hop to, without pricing the hop to every one.
+// Finds the spots that are cheapest to hop to, without pricing the hop to every one.
 import ./cost
-import ./tape { File, Spot }
+import ./tape { Spot }
 
-// `file` is a position in the list of files that the index was made from.
-pub data Hop { file: Size, ms: Int }
+// `to` is a position in the list of spots that the index was made from.
+pub data Hop { to: Size, ms: Int }
 
-type Start { file: Size, spot: Spot }
+type Start { id: Size, spot: Spot }
 
-// Where each file starts, in order of distance from the load point.
+// Where each read starts, in order of distance from the load point.
 pub type StartIndex { starts: List<Start> }
 
-pub fn StartIndex.new(files: [File]) -> StartIndex {
-  var starts = List.filled_by(files.size, file => Start { file, spot: files[file].start() })
+pub fn StartIndex.new(spots: [Spot]) -> StartIndex {
+  var starts = List.filled_by(spots.size, id => Start { id, spot: spots[id] })
   starts.sort_by_int(start => start.spot.offset)
   StartIndex { starts }
 }
 
-pub fn StartIndex.remove(edit self, file: Size, spot: Spot) {
+pub fn StartIndex.remove(edit self, id: Size, spot: Spot) {
   var at = @first_at(spot.offset)
-  while @starts[at].file != file { at += 1 }
+  while @starts[at].id != id { at += 1 }
   _ = @starts.remove(at)
 }
 
@@ -40,7 +40,7 @@ pub fn StartIndex.cheapest_hops(self, from: Spot, count: Size) -> List<Hop> {
 
     ms = cost.hop_ms(from, start.spot)
     if ms >= limit_ms { continue }
-    hops.insert(hops.partition_point(hop => hop.ms <= ms), Hop { file: start.file, ms })
+    hops.insert(hops.partition_point(hop => hop.ms <= ms), Hop { to: start.id, ms })
     hops.truncate(count)
     if hops.size == count { limit_ms = hops[count - 1].ms }
   }

@@ -1,12 +1,13 @@
 import ./fixtures { Crowded }
+import ./tape { File }
 
 // The plain version prices every hop and sorts them.
 fn check_against_plain(files: [File], from: Spot, count: Size) {
-  hops = StartIndex.new(files).cheapest_hops(from, count)
+  hops = StartIndex.new(files.map(file => file.start())).cheapest_hops(from, count)
   all_prices = files.map(file => cost.hop_ms(from, file.start())).sorted()
   expect hops.map(hop => hop.ms) == all_prices.first_items(count)
-  expect hops.all(hop => hop.ms == cost.hop_ms(from, files[hop.file].start()))
-  expect Set.of(hops.map(hop => hop.file)).size == hops.size
+  expect hops.all(hop => hop.ms == cost.hop_ms(from, files[hop.to].start()))
+  expect Set.of(hops.map(hop => hop.to)).size == hops.size
 }
 
 test "it finds the cheapest hops to any files" (files: List<File>, from: Spot) {

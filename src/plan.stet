@@ -2,6 +2,7 @@
 import ./cost
 import ./drive
 import ./greedy
+import ./improve
 import ./tape { File }
 
 // An order of reads, and the time that it's predicted to take.
@@ -15,7 +16,9 @@ pub fn Plan.new(requested: [File]) -> Plan {
   by_request = Route.new(first_mentions(requested))
   by_address = Route.new(by_request.order.sorted_by(file => file.address))
   nearest_first = by_request.rearranged(greedy.turns(by_request.order))
-  Plan { chosen: faster(faster(by_request, by_address), nearest_first), by_address, by_request }
+  draft = faster(faster(by_request, by_address), nearest_first)
+  improved = draft.rearranged(improve.turns(draft.order))
+  Plan { chosen: faster(draft, improved), by_address, by_request }
 }
 
 // A search only says when each file's turn comes, so no slip in one can lose or repeat a file.
