@@ -1,4 +1,5 @@
 // Improves a route by relocating short runs of reads.
+import random
 import ./nearby { StartIndex }
 import ./tape { File }
 import ./tour { Tour }
@@ -6,12 +7,21 @@ import ./tour { Tour }
 // A good route seldom follows a read with anything but one of its few cheapest hops.
 const candidates_per_stop = 8
 
+// The effort is counted in tries and not on a clock, so a request always gets the same plan.
+const most_tries = 10_000_000
+const rounds_per_stop = 10
+const seed = 1
+
 // Starts from the order given. Returns each file's new turn, where 0 is read first.
 pub fn turns(files: [File]) -> List<Int> {
   var tour = Tour.new(files)
   candidates = candidates_of(tour)
   descend(edit tour, candidates)
-  tour.turns()
+
+  var annealed = copy tour
+  anneal(edit annealed, candidates)
+  descend(edit annealed, candidates)
+  if annealed.winding_ms() < tour.winding_ms() { annealed.turns() } else { tour.turns() }
 }
 
 // Lists the stops that are worth trying after each stop.
@@ -31,5 +41,21 @@ fn descend(edit tour: Tour, candidates: [List<Size>]) {
     }
 
     if tour.winding_ms() == before_ms { return }
+  }
+}
+
+// Gets out of a dead end by also making relocations that lose a little time. The loss that's
+// tolerated begins at the price of an average hop, and shrinks to nothing.
+fn anneal(edit tour: Tour, candidates: [List<Size>]) {
+  stop_count = candidates.size
+  rounds = min(rounds_per_stop * stop_count, most_tries / stop_count)
+  average_hop_ms = tour.winding_ms() / stop_count
+  var rng = random.new(seed)
+  for rounds_left in reverse 0..rounds {
+    tolerance_ms = average_hop_ms * rounds_left / rounds
+    for from, followers in candidates {
+      move = tour.best_join(from, followers[rng.below(followers.size)]) else continue
+      if move.change_ms <= rng.between(0, tolerance_ms) { tour.relocate(move) }
+    }
   }
 }

@@ -23,3 +23,33 @@ test "it saves minutes on a greedy route" {
   draft = in_turn(files, greedy.turns(files))
   expect drive.replay(in_turn(draft, turns(draft))) < drive.replay(draft) - 60_000
 }
+
+test "it never returns a slower route" (files: List<File>, crowd: List<Crowded>) {
+  draft = files + crowd.map(crowded => crowded.file())
+  expect drive.replay(in_turn(draft, turns(draft))) <= drive.replay(draft)
+}
+
+test "annealing finds savings that a descent misses" {
+  files = scattered(200, 1)
+  var tour = Tour.new(files)
+  descend(edit tour, candidates_of(tour))
+  expect drive.replay(in_turn(files, turns(files))) < drive.replay(in_turn(files, tour.turns()))
+}
+
+// The plain version tries every order.
+fn best_possible_ms(edit order: [File], settled: Size) -> Int {
+  var best_ms = drive.replay(order)
+  for at in settled..order.size {
+    order.swap(settled, at)
+    best_ms = min(best_ms, best_possible_ms(edit order, settled + 1))
+    order.swap(settled, at)
+  }
+
+  best_ms
+}
+
+test "on a few files, it finds the best possible order" {
+  var files = scattered(7, each(0..20))
+  found_ms = drive.replay(in_turn(files, turns(files)))
+  expect found_ms == best_possible_ms(edit files, 0)
+}
