@@ -25,22 +25,44 @@ inline fn reversals(from: Spot, to: Spot) -> Int {
 
 // The time to read a file, including the turn at the end of each wrap that it runs over.
 pub fn read_ms(file: File) -> Int {
-  first = file.start().wrap
-  last = file.end().wrap
-  file.blocks * tape.read_ms_per_block
-    + (last - first) * (tape.reversal_ms + tape.wrap_change_ms)
+  file.blocks * tape.read_ms_per_block + wrap_ends_ms(file.start().wrap, file.end().wrap)
+}
+
+pub fn wrap_ends_ms(first: tape.Wrap, last: tape.Wrap) -> Int {
+  (last - first) * (tape.reversal_ms + tape.wrap_change_ms)
     + (tape.band_of(last) - tape.band_of(first)) * tape.band_change_ms
 }
 
 // The time for a whole recall, from the load point and back to it.
 pub fn predict_ms(order: [File]) -> Int {
-  tested claim result == drive.replay(order)
+  claim result == recall_ms(order)
 
   var head = tape.load_point, total = 0
-  for file in order {
+  for at, file in order {
+    invariant head == head_after(order[..at]) and total == elapsed_ms(order[..at])
+
     total += hop_ms(head, file.start()) + read_ms(file)
     head = file.end()
   }
 
   total + hop_ms(head, tape.load_point)
+}
+
+pub proof fn the_drive_takes_the_predicted_time(order: [File]) {
+  claim predict_ms(order) == drive.replay(order)
+}
+
+// The prediction and the drive are each proved to come to this.
+pub spec fn recall_ms(order: [File]) -> Int {
+  elapsed_ms(order) + hop_ms(head_after(order), tape.load_point)
+}
+
+pub spec fn elapsed_ms(done: [File]) -> Int {
+  last = done.last() else return 0
+  earlier = done[..done.size - 1]
+  elapsed_ms(earlier) + hop_ms(head_after(earlier), last.start()) + read_ms(last)
+}
+
+pub spec fn head_after(done: [File]) -> Spot {
+  if done.last() is some(last) { last.end() } else { tape.load_point }
 }

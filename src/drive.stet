@@ -1,32 +1,56 @@
-// The simulated drive. It knows nothing of plans or prices: it moves the tape and the head one
-// motion at a time, and a clock runs as it does.
+// The simulated drive. It moves the tape and the head one motion at a time, and a clock runs as it
+// does. Only its claims mention the planner's prices, so that each is a check on the other.
+import ./cost
 import ./tape { File, Offset, Spot, Wrap }
 
 type Drive { head: Spot = tape.load_point, is_moving_outward: Bool = true, clock_ms: Int = 0 }
 
 // Reads the files in order and rewinds. Returns how many milliseconds that took.
 pub fn replay(order: [File]) -> Int {
+  claim result == cost.recall_ms(order)
+
   var drive = Drive {}
-  for file in order {
+  for at, file in order {
+    invariant drive.is_ready() and drive.head == cost.head_after(order[..at])
+    invariant drive.clock_ms == cost.elapsed_ms(order[..at])
+
     drive.locate(file.start())
-    drive.read_blocks(file.blocks)
+    drive.read_file(file)
   }
 
   drive.locate(tape.load_point)
   drive.clock_ms
 }
 
-// Brings the head to the target, with the tape moving the way that the target's wrap is read.
+// The tape is moving the way that the wrap under the head is read.
+spec fn Drive.is_ready(self) -> Bool { @is_moving_outward == tape.runs_outward(@head.wrap) }
+
 fn Drive.locate(edit self, target: Spot) {
+  proved require @is_ready()
+  claim @head == target and @is_ready()
+  claim @clock_ms == old @clock_ms + cost.hop_ms(old @head, target)
+
   @select_wrap(target.wrap)
   @wind_to(target.offset)
   @face(tape.runs_outward(target.wrap))
 }
 
 // A read that reaches the end of its wrap turns around, and carries on along the next.
-fn Drive.read_blocks(edit self, blocks: tape.BlockCount) {
-  var left: Int = blocks
+fn Drive.read_file(edit self, file: File) {
+  proved require @head == file.start() and @is_ready()
+  claim @head == file.end() and @is_ready()
+  claim @clock_ms == old @clock_ms + cost.read_ms(file)
+
+  var left: Int = file.blocks
   while left > @blocks_ahead() {
+    invariant left >= 1 and @is_ready()
+    invariant (@head.wrap + 1) * tape.blocks_per_wrap - @blocks_ahead() + left
+      == file.address + file.blocks
+    invariant @clock_ms
+      == old @clock_ms
+        + (file.blocks - left) * tape.read_ms_per_block
+        + cost.wrap_ends_ms(file.start().wrap, @head.wrap)
+
     left -= @blocks_ahead()
     @stream(@blocks_ahead())
     @select_wrap(@head.wrap + 1)
