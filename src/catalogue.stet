@@ -5,6 +5,7 @@
 import ./tape { Address, BlockCount, File }
 
 pub type Catalogue { by_name: Map<Text, File> }
+  claim every name, file in @by_name { file.name == name }
 
 pub table Problem | message: Str {
   bad_columns     | "expected a name, an address and a size, with tabs between"
@@ -34,6 +35,10 @@ pub fn Catalogue.files(self) -> List<File> { @by_name.values() }
 
 // Returns the file that each line of a list names, in the list's order.
 pub fn Catalogue.look_up(self, list: Str) -> List<File> {
+  // No request is skipped or taken for another, and a list is only refused for an unknown name.
+  claim if succeeds { result.map(file => file.name) == names_listed(list.lines()) }
+  claim succeeds == names_listed(list.lines()).all(name => @by_name.has(name))
+
   var files = List<File>()
   for index, line in list.lines() {
     if is_blank_or_comment(line) { continue }
@@ -68,3 +73,7 @@ fn parse_file(line: Str) -> File {
 fn parse_address(text: Str) -> Address? { Address.of(try text.to_int()) }
 
 fn parse_block_count(text: Str) -> BlockCount? { BlockCount.of(try text.to_int()) }
+
+spec fn names_listed(lines: [Str]) -> [Str] {
+  lines.filter(line => not is_blank_or_comment(line)).map(line => line.cut('\t').0)
+}

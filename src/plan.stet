@@ -7,12 +7,30 @@ import ./tape { File }
 
 // An order of reads, and the time that it's predicted to take.
 pub type Route { pub readonly order: List<File>, pub readonly ms: Int }
+  claim @ms == cost.recall_ms(@order)
 
 pub data Plan { chosen: Route, by_address: Route, by_request: Route }
 
 pub fn Route.new(take order: List<File>) -> Route { Route { ms: cost.predict_ms(order), order } }
 
+pub proof fn a_route_takes_its_predicted_time(route: Route) {
+  claim drive.replay(route.order) == route.ms
+}
+
 pub fn Plan.new(requested: [File]) -> Plan {
+  // Every requested file is read exactly once, and nothing else is read.
+  claim every file in requested { result.chosen.order.count_of(file) == 1 }
+  claim every file in result.chosen.order { requested.has(file) }
+
+  // Neither of the simpler orders would take the drive less time.
+  claim drive.replay(result.chosen.order) <= drive.replay(result.by_request.order)
+  claim drive.replay(result.chosen.order) <= drive.replay(result.by_address.order)
+
+  // The simpler orders are what their names say.
+  claim result.by_request.order == without_repeats(requested)
+  claim is_permutation(result.by_address.order, result.by_request.order)
+  claim result.by_address.order.is_sorted_by(file => file.address)
+
   by_request = Route.new(first_mentions(requested))
   by_address = Route.new(by_request.order.sorted_by(file => file.address))
   nearest_first = by_request.rearranged(greedy.turns(by_request.order))
@@ -24,9 +42,14 @@ pub fn Plan.new(requested: [File]) -> Plan {
 // A search only says when each file's turn comes, so no slip in one can lose or repeat a file.
 fn Route.rearranged(self, turn_of: [Int]) -> Route {
   require turn_of.size == @order.size
+  claim is_permutation(result.order, @order)
 
-  positions = List.filled_by(@order.size, at => at).sorted_by(at => turn_of[at])
-  Route.new(positions.map(at => @order[at]))
+  numbered = List.filled_by(@order.size, at => (turn_of[at], @order[at]))
+  spec unsorted = numbered
+  prove unsorted.map(pair => pair.1) == @order
+  in_turn = numbered.sorted_by(pair => pair.0)
+  proof permutation_map(in_turn, unsorted, pair => pair.1)
+  Route.new(in_turn.map(pair => pair.1))
 }
 
 fn faster(take first: Route, take second: Route) -> Route {
@@ -34,8 +57,13 @@ fn faster(take first: Route, take second: Route) -> Route {
 }
 
 fn first_mentions(requested: [File]) -> List<File> {
+  claim result == without_repeats(requested)
+
   var seen = Set<File>(), files = List<File>()
-  for file in requested {
+  for at, file in requested {
+    invariant files == without_repeats(requested[..at])
+    invariant every other: File { seen.has(other) == requested[..at].has(other) }
+
     if not seen.has(file) {
       seen.add(file)
       files.push(file)
@@ -43,4 +71,14 @@ fn first_mentions(requested: [File]) -> List<File> {
   }
 
   files
+}
+
+spec fn without_repeats(files: [File]) -> [File] {
+  claim every file: File {
+    result.count_of(file) == if files.has(file) { 1 } else { 0 }
+  }
+
+  last = files.last() else return []
+  earlier = files[..files.size - 1]
+  if earlier.has(last) { without_repeats(earlier) } else { without_repeats(earlier) + [last] }
 }
