@@ -28,6 +28,7 @@ pub fn read_ms(file: File) -> Int {
   file.blocks * tape.read_ms_per_block + wrap_ends_ms(file.start().wrap, file.end().wrap)
 }
 
+// The time to turn onto each following wrap, from `first` until `last`.
 pub fn wrap_ends_ms(first: tape.Wrap, last: tape.Wrap) -> Int {
   (last - first) * (tape.reversal_ms + tape.wrap_change_ms)
     + (tape.band_of(last) - tape.band_of(first)) * tape.band_change_ms

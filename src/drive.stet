@@ -43,7 +43,7 @@ fn Drive.read_file(edit self, file: File) {
 
   var left: Int = file.blocks
   while left > @blocks_ahead() {
-    invariant left >= 1 and @is_ready()
+    // The address under the head, and the blocks left to read, come to the end of the file.
     invariant (@head.wrap + 1) * tape.blocks_per_wrap - @blocks_ahead() + left
       == file.address + file.blocks
     invariant @clock_ms

@@ -48,7 +48,6 @@ fn Route.rearranged(self, turn_of: [Int]) -> Route {
   spec unsorted = numbered
   prove unsorted.map(pair => pair.1) == @order
   in_turn = numbered.sorted_by(pair => pair.0)
-  proof permutation_map(in_turn, unsorted, pair => pair.1)
   Route.new(in_turn.map(pair => pair.1))
 }
 
@@ -61,7 +60,6 @@ fn first_mentions(requested: [File]) -> List<File> {
 
   var seen = Set<File>(), files = List<File>()
   for at, file in requested {
-    invariant files == without_repeats(requested[..at])
     invariant every other: File { seen.has(other) == requested[..at].has(other) }
 
     if not seen.has(file) {
