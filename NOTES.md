@@ -10,3 +10,13 @@
 3. The plan is never slower than reading my files in the order I asked for them, or in address order.
 4. If a file that I ask for can't be found, I'm told so. I never get a plan that quietly leaves it out.
 5. A thousand files are planned in a few seconds, and then take minutes of winding and not hours.
+
+## Other rules
+- The same catalogue and list always give the same plan, on any machine.
+- `replay` reads a list exactly as it's written, so a file that's listed twice is read twice.
+- Names have to match exactly, including case and spaces. Input has to be UTF-8.
+- A catalogue is refused if a name is blank, repeated or has control characters, or if a file has no blocks or runs past the end of the tape. Files may overlap.
+- A file may run over the end of a wrap. The turn onto the next wrap counts as reading time.
+- In address order, files at the same address keep their request order.
+- An empty list has an empty plan, which takes no time.
+- `sample` refuses to pick more files than the catalogue has.
