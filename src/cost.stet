@@ -49,6 +49,29 @@ pub fn predict_ms(order: [File]) -> Int {
   total + hop_ms(head, tape.load_point)
 }
 
+// The drive takes what's predicted, so these hold it to README.md's figures too.
+pub proof fn a_hop_costs_what_the_readme_says(from: Spot, to: Spot) {
+  spec is_same_way = from.wrap % 2 == to.wrap % 2
+  spec is_ahead = if from.wrap % 2 == 0 {
+    to.offset >= from.offset
+  } else {
+    to.offset <= from.offset
+  }
+
+  claim hop_ms(from, to)
+    == 2 * (to.offset - from.offset).abs()
+      + 2500 * (if not is_same_way { 1 } else if is_ahead { 0 } else { 2 })
+      + (if from.wrap == to.wrap { 0 } else if from.wrap / 52 == to.wrap / 52 { 500 } else { 2500 })
+}
+
+pub proof fn a_read_costs_what_the_readme_says(file: File) {
+  spec last = file.address + file.blocks - 1
+  claim read_ms(file)
+    == 3 * file.blocks
+      + (2500 + 500) * (last / 50_000 - file.address / 50_000)
+      + 2000 * (last / (52 * 50_000) - file.address / (52 * 50_000))
+}
+
 pub proof fn the_drive_takes_the_predicted_time(order: [File]) {
   claim predict_ms(order) == drive.replay(order)
 }

@@ -32,15 +32,23 @@ pub data File { name: Text, address: Address, blocks: BlockCount }
 
 pub fn runs_outward(wrap: Wrap) -> Bool { wrap % 2 == 0 }
 
-pub fn band_of(wrap: Wrap) -> Int { wrap / wraps_per_band }
+pub fn band_of(wrap: Wrap) -> Int {
+  claim 0 <= result < 4 and 52 * result <= wrap < 52 * (result + 1)
+
+  wrap / wraps_per_band
+}
 
 // Where the head has to be to begin reading the file.
 pub fn File.start(self) -> Spot {
+  claim is_before_block(result, @address)
+
   spot_after(@address / blocks_per_wrap, @address % blocks_per_wrap)
 }
 
 // Where reading the file leaves the head. If the file fills its last wrap, the head is still on it.
 pub fn File.end(self) -> Spot {
+  claim is_after_block(result, @address + @blocks - 1)
+
   last = @address + @blocks - 1
   spot_after(last / blocks_per_wrap, last % blocks_per_wrap + 1)
 }
@@ -49,6 +57,33 @@ fn spot_after(wrap: Wrap, blocks_passed: Offset) -> Spot {
   Spot {
     wrap,
     offset: if runs_outward(wrap) { blocks_passed } else { blocks_per_wrap - blocks_passed },
+  }
+}
+
+// The layout as README.md gives it. The prediction and the drive both rely on `start` and `end`, so
+// these go the other way, from a place to its address, and share no code or constant with them.
+spec fn blocks_along_wrap(spot: Spot) -> Int {
+  if spot.wrap % 2 == 0 { spot.offset } else { 50_000 - spot.offset }
+}
+
+spec fn is_before_block(spot: Spot, address: Int) -> Bool {
+  blocks_along_wrap(spot) < 50_000 and address == 50_000 * spot.wrap + blocks_along_wrap(spot)
+}
+
+spec fn is_after_block(spot: Spot, address: Int) -> Bool {
+  blocks_along_wrap(spot) > 0 and address == 50_000 * spot.wrap + blocks_along_wrap(spot) - 1
+}
+
+claim capacity == 208 * 50_000
+
+// The blocks make one unbroken track from the load point, which turns only at the ends of the tape.
+pub proof fn the_track_is_unbroken(file: File, next: File) {
+  claim if file.address == 0 { file.start() == load_point }
+  claim if next.address == file.address + file.blocks {
+    next.start() == file.end()
+      or (next.start().offset == file.end().offset
+        and next.start().wrap == file.end().wrap + 1
+        and file.end().offset == if file.end().wrap % 2 == 0 { 50_000 } else { 0 })
   }
 }
 
