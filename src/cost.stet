@@ -72,6 +72,20 @@ pub proof fn a_read_costs_what_the_readme_says(file: File) {
       + 2000 * (last / (52 * 50_000) - file.address / (52 * 50_000))
 }
 
+// Reading a file on the way from one spot to another never gets the head there sooner.
+pub proof fn a_detour_saves_no_time(from: Spot, file: File, to: Spot) {
+  claim hop_ms(from, to) <= hop_ms(from, file.start()) + read_ms(file) + hop_ms(file.end(), to)
+
+  prove hop_ms(file.start(), file.end()) <= read_ms(file)
+
+  no_shortcut(from, file.start(), file.end())
+  no_shortcut(from, file.end(), to)
+}
+
+proof fn no_shortcut(from: Spot, via: Spot, to: Spot) {
+  claim hop_ms(from, to) <= hop_ms(from, via) + hop_ms(via, to)
+}
+
 pub proof fn the_drive_takes_the_predicted_time(order: [File]) {
   claim predict_ms(order) == drive.replay(order)
 }

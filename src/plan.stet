@@ -3,7 +3,7 @@ import ./cost
 import ./drive
 import ./greedy
 import ./improve
-import ./tape { File }
+import ./tape { File, Spot }
 
 // An order of reads, and the time that it's predicted to take.
 pub type Route { pub readonly order: List<File>, pub readonly ms: Int }
@@ -25,6 +25,11 @@ pub fn Plan.new(requested: [File]) -> Plan {
   // Neither of the simpler orders would take the drive less time.
   claim drive.replay(result.chosen.order) <= drive.replay(result.by_request.order)
   claim drive.replay(result.chosen.order) <= drive.replay(result.by_address.order)
+
+  // Nor would the list as it was written, with its repeats.
+  claim drive.replay(result.chosen.order) <= drive.replay(requested) by {
+    repeats_save_no_time(requested, tape.load_point)
+  }
 
   // The simpler orders are what their names say.
   claim result.by_request.order == without_repeats(requested)
@@ -79,4 +84,20 @@ spec fn without_repeats(files: [File]) -> [File] {
   last = files.last() else return []
   earlier = files[..files.size - 1]
   if earlier.has(last) { without_repeats(earlier) } else { without_repeats(earlier) + [last] }
+}
+
+// The time to read the files and then get to `to`.
+spec fn ms_until(files: [File], to: Spot) -> Int {
+  cost.elapsed_ms(files) + cost.hop_ms(cost.head_after(files), to)
+}
+
+proof fn repeats_save_no_time(files: [File], to: Spot) {
+  claim ms_until(without_repeats(files), to) <= ms_until(files, to)
+
+  if files.last() is some(last) {
+    earlier = files[..files.size - 1]
+    repeats_save_no_time(earlier, to)
+    repeats_save_no_time(earlier, last.start())
+    cost.a_detour_saves_no_time(cost.head_after(earlier), last, to)
+  }
 }
