@@ -14,6 +14,8 @@ const seed = 1
 
 // Starts from the order given. Returns each file's new turn, where 0 is read first.
 pub fn turns(files: [File]) -> List<Int> {
+  claim result.size == files.size
+
   var tour = Tour.new(files)
   candidates = candidates_of(tour)
   descend(edit tour, candidates)
@@ -26,12 +28,17 @@ pub fn turns(files: [File]) -> List<Int> {
 
 // Lists the stops that are worth trying after each stop.
 fn candidates_of(tour: Tour) -> List<List<Size>> {
+  claim are_stops(result, tour.stop_count())
+
   index = StartIndex.new(tour.starts())
   tour.ends().map(end => index.cheapest_hops(end, candidates_per_stop).map(hop => hop.to))
 }
 
 // Makes every relocation that saves time, until none is left.
 fn descend(edit tour: Tour, candidates: [List<Size>]) {
+  proved require are_stops(candidates, tour.stop_count())
+  claim tour.stop_count() == old tour.stop_count()
+
   loop {
     before_ms = tour.winding_ms()
     for from, followers in candidates {
@@ -47,6 +54,9 @@ fn descend(edit tour: Tour, candidates: [List<Size>]) {
 // Gets out of a dead end by also making relocations that lose a little time. The loss that's
 // tolerated begins at the price of an average hop, and shrinks to nothing.
 fn anneal(edit tour: Tour, candidates: [List<Size>]) {
+  proved require are_stops(candidates, tour.stop_count())
+  claim tour.stop_count() == old tour.stop_count()
+
   stop_count = candidates.size
   rounds = min(rounds_per_stop * stop_count, most_tries / stop_count)
   average_hop_ms = tour.winding_ms() / stop_count
@@ -57,5 +67,12 @@ fn anneal(edit tour: Tour, candidates: [List<Size>]) {
       move = tour.best_join(from, followers[rng.below(followers.size)]) else continue
       if move.change_ms <= rng.between(0, tolerance_ms) { tour.relocate(move) }
     }
+  }
+}
+
+// Every stop has some followers to try, and they're all stops.
+spec fn are_stops(candidates: [List<Size>], stop_count: Int) -> Bool {
+  candidates.size == stop_count and every followers in candidates {
+    followers.size > 0 and every to in followers { to < stop_count }
   }
 }
