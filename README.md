@@ -43,7 +43,7 @@ A file that's read in the direction the tape is moving needs no reversal if it's
 ## How it plans
 1. It builds a greedy route, always hopping to the cheapest unread file (src/greedy.stet).
 2. It takes the fastest of that route, address order and request order (src/plan.stet).
-3. It relocates runs of up to 8 reads, never reversing them, until none that it tries saves time (src/tour.stet).
+3. It relocates runs of up to 8 reads, never reversing them, until none that it tries saves time, for at most 1,000 passes (src/tour.stet).
 4. It anneals, accepting small losses for up to 10 million tries, and keeps the result if it's faster (src/improve.stet).
 
 All 104,135 files of the made-up tape take about 5 seconds. Beyond that the time grows with the square of the count, and 300,000 took half a minute.

@@ -2,6 +2,15 @@
 import ./drive
 import ./tape { File, Spot }
 
+// It winds the length of the tape, reverses twice and changes band.
+pub const longest_hop_ms = tape.blocks_per_wrap * tape.wind_ms_per_block
+  + 2 * tape.reversal_ms
+  + tape.wrap_change_ms
+  + tape.band_change_ms
+
+// No file takes this long to reach and read, even if it fills the tape.
+pub const longest_read_ms = 32_000_000
+
 // The time to get from where one read ends to where the next begins.
 pub inline fn hop_ms(from: Spot, to: Spot) -> Int {
   wind_ms(from, to)
@@ -96,6 +105,8 @@ pub spec fn recall_ms(order: [File]) -> Int {
 }
 
 pub spec fn elapsed_ms(done: [File]) -> Int {
+  claim 0 <= result <= longest_read_ms * done.size
+
   last = done.last() else return 0
   earlier = done[..done.size - 1]
   elapsed_ms(earlier) + hop_ms(head_after(earlier), last.start()) + read_ms(last)

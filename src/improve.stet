@@ -12,9 +12,18 @@ const most_tries = 10_000_000
 const rounds_per_stop = 10
 const seed = 1
 
+// The slowest descent that has been seen took 78 passes. Nothing else rules out a far slower one.
+const most_passes = 1000
+
 // Starts from the order given. Returns each file's new turn, where 0 is read first.
 pub fn turns(files: [File]) -> List<Int> {
+  proved require files.size <= tape.most_files
+  claim never panics
+  claim terminates
   claim result.size == files.size
+
+  // However the files lie, the effort has a limit. For a thousand files, it's 26 million tries.
+  claim Tour.best_join.calls.size <= 10_000_000 + 16_000 * (files.size + 1)
 
   var tour = Tour.new(files)
   candidates = candidates_of(tour)
@@ -34,15 +43,25 @@ fn candidates_of(tour: Tour) -> List<List<Size>> {
   tour.ends().map(end => index.cheapest_hops(end, candidates_per_stop).map(hop => hop.to))
 }
 
-// Makes every relocation that saves time, until none is left.
+// Makes every relocation that saves time, until none is left or the passes run out.
 fn descend(edit tour: Tour, candidates: [List<Size>]) {
   proved require are_stops(candidates, tour.stop_count())
+  proved require tour.stop_count() <= tape.most_files + 1
+  claim never panics
   claim tour.stop_count() == old tour.stop_count()
+  claim Tour.best_join.calls.size <= most_passes * candidates_per_stop * candidates.size
 
-  loop {
+  for pass in 0..most_passes {
+    invariant Tour.best_join.calls.size <= pass * candidates_per_stop * candidates.size
+
     before_ms = tour.winding_ms()
     for from, followers in candidates {
-      for to in followers {
+      invariant Tour.best_join.calls.size <= candidates_per_stop * (pass * candidates.size + from)
+
+      for tried, to in followers {
+        invariant Tour.best_join.calls.size
+          <= candidates_per_stop * (pass * candidates.size + from) + tried
+
         if tour.best_join(from, to) is some(move) and move.change_ms < 0 { tour.relocate(move) }
       }
     }
@@ -55,15 +74,22 @@ fn descend(edit tour: Tour, candidates: [List<Size>]) {
 // tolerated begins at the price of an average hop, and shrinks to nothing.
 fn anneal(edit tour: Tour, candidates: [List<Size>]) {
   proved require are_stops(candidates, tour.stop_count())
+  proved require tour.stop_count() <= tape.most_files + 1
+  claim never panics
   claim tour.stop_count() == old tour.stop_count()
+  claim Tour.best_join.calls.size <= most_tries
 
   stop_count = candidates.size
   rounds = min(rounds_per_stop * stop_count, most_tries / stop_count)
   average_hop_ms = tour.winding_ms() / stop_count
   var rng = random.new(seed)
   for rounds_left in reverse 0..rounds {
+    invariant Tour.best_join.calls.size == (rounds - rounds_left) * stop_count
+
     tolerance_ms = average_hop_ms * rounds_left / rounds
     for from, followers in candidates {
+      invariant Tour.best_join.calls.size == (rounds - rounds_left - 1) * stop_count + from
+
       move = tour.best_join(from, followers[rng.below(followers.size)]) else continue
       if move.change_ms <= rng.between(0, tolerance_ms) { tour.relocate(move) }
     }
@@ -73,6 +99,6 @@ fn anneal(edit tour: Tour, candidates: [List<Size>]) {
 // Every stop has some followers to try, and they're all stops.
 spec fn are_stops(candidates: [List<Size>], stop_count: Int) -> Bool {
   candidates.size == stop_count and every followers in candidates {
-    followers.size > 0 and every to in followers { to < stop_count }
+    1 <= followers.size <= candidates_per_stop and every to in followers { to < stop_count }
   }
 }

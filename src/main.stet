@@ -75,13 +75,19 @@ fn read_catalogue(file: cli.File) -> Catalogue {
 }
 
 fn read_list(known: Catalogue, list: cli.FileOrDash) -> List<File> {
+  claim if succeeds { result.size <= tape.most_files }
+
   source = if list.file() is none { "standard input" } else { list.text() }
   text = read_text(io.reader_or_stdin(list.path()), source)
   known.look_up(text) catch line { fail bad_line(source, line) }
 }
 
+// A file takes at least a byte to name, so this limit keeps the count of files within theirs.
 fn read_text(take reader: io.Reader, source: Str) -> Text {
-  reader.read_all().into_text() else fail BadInput { message: "{source}: it isn't UTF-8" }
+  claim if succeeds { result.size <= tape.most_files }
+
+  reader.read_all(max_bytes: tape.most_files).into_text()
+    else fail BadInput { message: "{source}: it isn't UTF-8" }
 }
 
 fn bad_line(source: Str, line: BadLine) -> BadInput {

@@ -8,16 +8,25 @@ import ./tape { File, Spot }
 // An order of reads, and the time that it's predicted to take.
 pub type Route { pub readonly order: List<File>, pub readonly ms: Int }
   claim @ms == cost.recall_ms(@order)
+  claim @order.size <= tape.most_files
 
 pub data Plan { chosen: Route, by_address: Route, by_request: Route }
 
-pub fn Route.new(take order: List<File>) -> Route { Route { ms: cost.predict_ms(order), order } }
+pub fn Route.new(take order: List<File>) -> Route {
+  proved require order.size <= tape.most_files
+
+  Route { ms: cost.predict_ms(order), order }
+}
 
 pub proof fn a_route_takes_its_predicted_time(route: Route) {
   claim drive.replay(route.order) == route.ms
 }
 
 pub fn Plan.new(requested: [File]) -> Plan {
+  proved require requested.size <= tape.most_files
+  claim never panics
+  claim terminates
+
   // Every requested file is read exactly once, and nothing else is read.
   claim every file in requested { result.chosen.order.count_of(file) == 1 }
   claim every file in result.chosen.order { requested.has(file) }
@@ -41,7 +50,14 @@ pub fn Plan.new(requested: [File]) -> Plan {
   nearest_first = by_request.rearranged(greedy.turns(by_request.order))
   draft = faster(faster(by_request, by_address), nearest_first)
   improved = draft.rearranged(improve.turns(draft.order))
-  Plan { chosen: faster(draft, improved), by_address, by_request }
+  prove is_permutation(draft.order, by_request.order)
+  chosen = faster(draft, improved)
+  prove is_permutation(chosen.order, by_request.order)
+  prove every file: File {
+    chosen.order.count_of(file) == by_request.order.count_of(file)
+  }
+
+  Plan { chosen, by_address, by_request }
 }
 
 // A search only says when each file's turn comes, so no slip in one can lose or repeat a file.
@@ -61,10 +77,12 @@ fn faster(take first: Route, take second: Route) -> Route {
 }
 
 fn first_mentions(requested: [File]) -> List<File> {
-  claim result == without_repeats(requested)
+  proved require requested.size <= tape.most_files
+  claim result == without_repeats(requested) and result.size <= requested.size
 
   var seen = Set<File>(), files = List<File>()
   for at, file in requested {
+    invariant seen.size == files.size <= at
     invariant every other: File { seen.has(other) == requested[..at].has(other) }
 
     if not seen.has(file) {

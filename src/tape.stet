@@ -30,6 +30,10 @@ pub const load_point = Spot { wrap: 0, offset: 0 }
 pub data File { name: Text, address: Address, blocks: BlockCount }
   where address + blocks <= capacity
 
+// A Map or a Set holds only a little more than this, and the times of this many reads fit in an
+// Int.
+pub const most_files = 4_000_000_000
+
 pub fn runs_outward(wrap: Wrap) -> Bool { wrap % 2 == 0 }
 
 pub fn band_of(wrap: Wrap) -> Int {

@@ -53,7 +53,13 @@ pub fn Tour.ends(self) -> List<Spot> {
 }
 
 // The time spent between reads, which is all that the order can change.
-pub fn Tour.winding_ms(self) -> Int { @stops.sum(stop => stop.next_ms) }
+pub fn Tour.winding_ms(self) -> Int {
+  proved require @stop_count() <= tape.most_files + 1
+  claim never panics
+  claim 0 <= result <= cost.longest_hop_ms * @stop_count()
+
+  @stops.sum(stop => stop.next_ms)
+}
 
 // Returns each file's turn, where 0 is read first.
 pub fn Tour.turns(self) -> List<Int> {
