@@ -37,6 +37,17 @@ pub fn read_ms(file: File) -> Int {
   file.blocks * tape.read_ms_per_block + wrap_ends_ms(file.start().wrap, file.end().wrap)
 }
 
+// The part of a recall that no order can change.
+pub fn total_read_ms(files: [File]) -> Int {
+  proved require files.size <= tape.most_files
+  claim never panics
+  claim result == reading_ms(files)
+
+  prove every file in files { 0 <= read_ms(file) <= longest_read_ms }
+  prove every n in 0..=files.size { 0 <= reading_ms(files[..n]) <= longest_read_ms * n }
+  files.sum(file => read_ms(file))
+}
+
 // The time to turn onto each following wrap, from `first` until `last`.
 pub fn wrap_ends_ms(first: tape.Wrap, last: tape.Wrap) -> Int {
   (last - first) * (tape.reversal_ms + tape.wrap_change_ms)
@@ -45,6 +56,9 @@ pub fn wrap_ends_ms(first: tape.Wrap, last: tape.Wrap) -> Int {
 
 // The time for a whole recall, from the load point and back to it.
 pub fn predict_ms(order: [File]) -> Int {
+  proved require order.size <= tape.most_files
+  claim never panics
+  claim terminates
   claim result == recall_ms(order)
 
   var head = tape.load_point, total = 0
@@ -96,6 +110,7 @@ proof fn no_shortcut(from: Spot, via: Spot, to: Spot) {
 }
 
 pub proof fn the_drive_takes_the_predicted_time(order: [File]) {
+  require order.size <= tape.most_files
   claim predict_ms(order) == drive.replay(order)
 }
 
@@ -105,12 +120,14 @@ pub spec fn recall_ms(order: [File]) -> Int {
 }
 
 pub spec fn elapsed_ms(done: [File]) -> Int {
-  claim 0 <= result <= longest_read_ms * done.size
+  claim 0 <= reading_ms(done) <= result <= longest_read_ms * done.size
 
   last = done.last() else return 0
   earlier = done[..done.size - 1]
   elapsed_ms(earlier) + hop_ms(head_after(earlier), last.start()) + read_ms(last)
 }
+
+pub spec fn reading_ms(files: [File]) -> Int { files.sum(file => read_ms(file)) }
 
 pub spec fn head_after(done: [File]) -> Spot {
   if done.last() is some(last) { last.end() } else { tape.load_point }

@@ -7,6 +7,9 @@ type Drive { head: Spot = tape.load_point, is_moving_outward: Bool = true, clock
 
 // Reads the files in order and rewinds. Returns how many milliseconds that took.
 pub fn replay(order: [File]) -> Int {
+  proved require order.size <= tape.most_files
+  claim never panics
+  claim terminates
   claim result == cost.recall_ms(order)
 
   var drive = Drive {}
@@ -22,11 +25,15 @@ pub fn replay(order: [File]) -> Int {
   drive.clock_ms
 }
 
+// No recall gets this far, and the clock has room for much more.
+const latest_ms = 2 * tape.most_files * cost.longest_read_ms
+
 // The tape is moving the way that the wrap under the head is read.
 spec fn Drive.is_ready(self) -> Bool { @is_moving_outward == tape.runs_outward(@head.wrap) }
 
 fn Drive.locate(edit self, target: Spot) {
-  proved require @is_ready()
+  proved require @is_ready() and 0 <= @clock_ms <= latest_ms
+  claim never panics
   claim @head == target and @is_ready()
   claim @clock_ms == old @clock_ms + cost.hop_ms(old @head, target)
 
@@ -37,7 +44,9 @@ fn Drive.locate(edit self, target: Spot) {
 
 // A read that reaches the end of its wrap turns around, and carries on along the next.
 fn Drive.read_file(edit self, file: File) {
-  proved require @head == file.start() and @is_ready()
+  proved require @head == file.start() and @is_ready() and 0 <= @clock_ms <= latest_ms
+  claim never panics
+  claim terminates
   claim @head == file.end() and @is_ready()
   claim @clock_ms == old @clock_ms + cost.read_ms(file)
 
@@ -50,6 +59,8 @@ fn Drive.read_file(edit self, file: File) {
       == old @clock_ms
         + (file.blocks - left) * tape.read_ms_per_block
         + cost.wrap_ends_ms(file.start().wrap, @head.wrap)
+    invariant 1 <= left <= file.blocks and @is_ready()
+    decreases tape.wrap_count - @head.wrap
 
     left -= @blocks_ahead()
     @stream(@blocks_ahead())
@@ -82,6 +93,8 @@ fn Drive.face(edit self, outward: Bool) {
 }
 
 fn Drive.select_wrap(edit self, wrap: Wrap) {
+  claim @head.wrap == wrap
+
   if wrap != @head.wrap { @clock_ms += tape.wrap_change_ms }
   if tape.band_of(wrap) != tape.band_of(@head.wrap) { @clock_ms += tape.band_change_ms }
   @head.wrap = wrap

@@ -1,4 +1,6 @@
 // The command line, and all of the input and output.
+must not panic
+
 import cli
 import io
 import system

@@ -79,5 +79,7 @@ pub fn StartIndex.cheapest_hops(self, from: Spot, count: Size) -> List<Hop> {
 }
 
 fn StartIndex.first_at(self, offset: tape.Offset) -> Int {
+  claim 0 <= result <= @starts.size
+
   @starts.partition_point(start => start.spot.offset < offset)
 }

@@ -33,7 +33,7 @@ fn comparison_text(plan: Plan) -> Text {
 }
 
 fn comparison_row(label: Str, route: Route) -> List<Text> {
-  reading_ms = route.order.sum(file => cost.read_ms(file))
+  reading_ms = cost.total_read_ms(route.order)
   ["# {label}", clock_time(route.ms - reading_ms), clock_time(reading_ms), clock_time(route.ms)]
 }
 
