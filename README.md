@@ -54,7 +54,7 @@ These hold for every plan that the planner returns:
 - The predicted time of the plan, and of each simpler order, is exactly what the simulated drive takes to replay it. The two are worked out separately, but share the timings and the layout of the tape.
 - The drive takes no longer on the plan than on address order, or on request order with repeats left out.
 
-It's also proved that each request in a list leads to the catalogue's file of that name, and that the list is refused just when one of its names is unknown.
+It's also proved that each request in a list leads to the catalogue's file of that name, and that the list is refused just when one of its names is unknown or it has a stray CR.
 
 ## What's only tested
 - The drive's timings and the tape's layout, against times worked out by hand.

@@ -8,6 +8,7 @@ pub type Catalogue { by_name: Map<Text, File> }
   claim every name, file in @by_name { file.name == name }
 
 pub table Problem | message: Str {
+  lone_return     | "a line has to end with LF or CR LF, and not with CR alone"
   bad_columns     | "expected a name, an address and a size, with tabs between"
   bad_name        | "a name can't be blank or have control characters"
   bad_address     | "the address isn't a block on the tape"
@@ -22,6 +23,7 @@ pub data BadLine { number: Int, problem: Problem }
 pub fn Catalogue.parse(text: Str) -> Catalogue {
   var by_name = Map<Text, File>()
   for index, line in text.lines() {
+    if line.has('\r') { fail BadLine { number: index + 1, problem: :lone_return } }
     if is_blank_or_comment(line) { continue }
     file = parse_file(line) catch problem { fail BadLine { number: index + 1, problem } }
     if by_name.has(file.name) { fail BadLine { number: index + 1, problem: :repeated_name } }
@@ -35,12 +37,17 @@ pub fn Catalogue.files(self) -> List<File> { @by_name.values() }
 
 // Returns the file that each line of a list names, in the list's order.
 pub fn Catalogue.look_up(self, list: Str) -> List<File> {
-  // No request is skipped or taken for another, and a list is only refused for an unknown name.
+  // No request is skipped or taken for another.
   claim if succeeds { result.map(file => file.name) == names_listed(list.lines()) }
-  claim succeeds == names_listed(list.lines()).all(name => @by_name.has(name))
+
+  // A list is only refused for a name that's unknown, or a line ending that could hide one.
+  claim succeeds
+    == (list.lines().all(line => not line.has('\r'))
+      and names_listed(list.lines()).all(name => @by_name.has(name)))
 
   var files = List<File>()
   for index, line in list.lines() {
+    if line.has('\r') { fail BadLine { number: index + 1, problem: :lone_return } }
     if is_blank_or_comment(line) { continue }
     (name, _) = line.cut('\t')
     file = @by_name.get(name) else fail BadLine { number: index + 1, problem: :unknown_file }

@@ -23,6 +23,14 @@ test "a name has to match exactly" {
   ) fails BadLine { number: 3, problem: :unknown_file }
 }
 
+// Taken for one long line, these would lose every request after a comment or a tab.
+test "a list whose lines end with CR alone is refused" {
+  expect names_in(each("# wanted\rcore a\r", "core a\t1\r#12.tif\t2\r")) fails BadLine {
+    number: 1,
+    problem: :lone_return,
+  }
+}
+
 fn problem_with(line: Str) -> Problem? {
   _ = Catalogue.parse("first\t0\t1\n{line}") catch bad_line {
     expect bad_line.number == 2
@@ -39,6 +47,7 @@ test "a bad line in a catalogue is refused" {
   expect problem_with("a\t1\t{each("0", "1.5", "9223372036854775807")}") == :bad_size
   expect problem_with("a\t10399999\t2") == :past_the_end
   expect problem_with("first\t5\t1") == :repeated_name
+  expect problem_with(each("# more\ra\t1\t1", "a\t1\t1\rb\t2\t1")) == :lone_return
 }
 
 test "files may share blocks" { expect problem_with("second\t0\t1") is none }
