@@ -17,7 +17,7 @@
 - Names have to match exactly, including case and spaces. Input has to be UTF-8.
 - Lines end with LF or CR LF. A catalogue or a list with a CR anywhere else, even in a comment, is refused.
 - A catalogue or a list of more than 4 GB is refused as unreadable.
-- A catalogue is refused if a name is blank, repeated or has control characters, or if a file has no blocks or runs past the end of the tape. Files may overlap.
+- A catalogue is refused if a name is blank or repeated, has control characters or begins with a byte-order mark, or if a file has no blocks or runs past the end of the tape. Files may overlap.
 - A file may run over the end of a wrap. The turn onto the next wrap counts as reading time.
 - In address order, files at the same address keep their request order.
 - An empty list has an empty plan, which takes no time.

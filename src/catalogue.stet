@@ -4,6 +4,8 @@
 // list has a name on each line, and anything after a tab is ignored, so a plan is a list too.
 import ./tape { Address, BlockCount, File }
 
+const byte_order_mark = "\u{feff}"
+
 pub type Catalogue { by_name: Map<Text, File> }
   claim every name, file in @by_name { file.name == name }
 
@@ -11,6 +13,7 @@ pub table Problem | message: Str {
   lone_return     | "a line has to end with LF or CR LF, and not with CR alone"
   bad_columns     | "expected a name, an address and a size, with tabs between"
   bad_name        | "a name can't be blank or have control characters"
+  marked_name     | "a name can't begin with a byte-order mark"
   bad_address     | "the address isn't a block on the tape"
   bad_size        | "the size isn't a number of blocks that a tape can hold"
   past_the_end    | "the file runs past the end of the tape"
@@ -71,6 +74,7 @@ fn is_blank_or_comment(line: Str) -> Bool { line.is_blank() or line.starts_with(
 fn parse_file(line: Str) -> File {
   [name, address_text, blocks_text] = line.split('\t').list() else fail Problem.bad_columns
   if name.is_blank() or name.char_list().any(c => c.is_unsafe_to_print()) { fail Problem.bad_name }
+  if name.starts_with(byte_order_mark) { fail Problem.marked_name }
   address = parse_address(address_text) else fail Problem.bad_address
   blocks = parse_block_count(blocks_text) else fail Problem.bad_size
   if address + blocks > tape.capacity { fail Problem.past_the_end }

@@ -50,6 +50,16 @@ test "a bad line in a catalogue is refused" {
   expect problem_with(each("# more\ra\t1\t1", "a\t1\t1\rb\t2\t1")) == :lone_return
 }
 
+// At the top of a list the mark is dropped, so asking for this file would fetch the other.
+test "a name can't begin with a byte-order mark" {
+  expect problem_with("\u{feff}first\t5\t1") == :marked_name
+}
+
+test "a catalogue or a list can begin with a byte-order mark" {
+  expect Catalogue.parse("\u{feff}a\t0\t1").look_up("\u{feff}a")
+    == [File { name: "a", address: 0, blocks: 1 }]
+}
+
 test "files may share blocks" { expect problem_with("second\t0\t1") is none }
 
 test "a damaged catalogue is read or refused, without a panic" (position: u8, byte: u8) {
