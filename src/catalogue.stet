@@ -9,6 +9,16 @@ const byte_order_mark = "\u{feff}"
 pub type Catalogue { by_name: Map<Text, File> }
   claim every name, file in @by_name { file.name == name }
 
+// Every file, in the catalogue's order.
+pub spec fn Catalogue.contents(self) -> [File] { @by_name.entry_list().map(entry => entry.value) }
+
+// This is the catalogue's file of its name.
+pub spec fn Catalogue.has(self, file: File) -> Bool { @by_name.get(file.name) == file }
+
+pub proof fn it_has_just_its_contents(known: Catalogue, file: File) {
+  claim known.has(file) == known.contents().has(file)
+}
+
 pub table Problem | message: Str {
   lone_return     | "a line has to end with LF or CR LF, and not with CR alone"
   bad_columns     | "expected a name, an address and a size, with tabs between"
@@ -24,8 +34,34 @@ pub table Problem | message: Str {
 pub data BadLine { number: Int, problem: Problem }
 
 pub fn Catalogue.parse(text: Str) -> Catalogue {
+  proved require text.size <= tape.most_files
+
+  // Each line gives one file, with the name, address and size that it says, and there are no
+  // others.
+  spec wanted = entries(text.lines())
+  claim if succeeds {
+    result.contents().size == wanted.size
+      and every at, line in wanted { describes(line, result.contents()[at]) }
+  }
+
+  // It's refused just when it breaks a rule.
+  claim succeeds
+    == (text.lines().all(line => not line.has('\r'))
+      and wanted.all(line => is_good_entry(line))
+      and wanted.all_distinct(line => line.parts('\t')[0]))
+
   var by_name = Map<Text, File>()
-  for index, line in text.lines() {
+  lines = text.lines()
+  for index, line in lines {
+    spec done = entries(lines[..index])
+
+    invariant by_name.size == done.size <= index
+    invariant every at, entry in by_name.entry_list() {
+      describes(done[at], entry.value) and entry.key == entry.value.name and is_good_entry(done[at])
+    }
+
+    invariant lines[..index].all(earlier => not earlier.has('\r'))
+
     if line.has('\r') { fail BadLine { number: index + 1, problem: :lone_return } }
     if is_blank_or_comment(line) { continue }
     file = parse_file(line) catch problem { fail BadLine { number: index + 1, problem } }
@@ -36,12 +72,19 @@ pub fn Catalogue.parse(text: Str) -> Catalogue {
   Catalogue { by_name }
 }
 
-pub fn Catalogue.files(self) -> List<File> { @by_name.values() }
+pub fn Catalogue.files(self) -> List<File> {
+  claim result == @contents()
+
+  @by_name.values()
+}
 
 // Returns the file that each line of a list names, in the list's order.
 pub fn Catalogue.look_up(self, list: Str) -> List<File> {
   // No request is skipped or taken for another.
   claim if succeeds { result.map(file => file.name) == names_listed(list.lines()) }
+  claim if succeeds {
+    every file in result { @has(file) }
+  }
 
   // A list is only refused for a name that's unknown, or a line ending that could hide one.
   claim succeeds
@@ -69,9 +112,16 @@ pub fn catalogue_text(files: [File]) -> Text {
 pub fn list_text(files: [File]) -> Text { files.map(file => "{file.name}\n").join("") }
 
 // A comment needs the space, so that a file such as #12.tif isn't taken for one.
-fn is_blank_or_comment(line: Str) -> Bool { line.is_blank() or line.starts_with("# ") }
+fn is_blank_or_comment(line: Str) -> Bool {
+  claim result == is_skipped(line)
+
+  line.is_blank() or line.starts_with("# ")
+}
 
 fn parse_file(line: Str) -> File {
+  claim succeeds == is_good_entry(line)
+  claim if succeeds { describes(line, result) }
+
   [name, address_text, blocks_text] = line.split('\t').list() else fail Problem.bad_columns
   if name.is_blank() or name.char_list().any(c => c.is_unsafe_to_print()) { fail Problem.bad_name }
   if name.starts_with(byte_order_mark) { fail Problem.marked_name }
@@ -85,6 +135,42 @@ fn parse_address(text: Str) -> Address? { Address.of(try text.to_int()) }
 
 fn parse_block_count(text: Str) -> BlockCount? { BlockCount.of(try text.to_int()) }
 
-spec fn names_listed(lines: [Str]) -> [Str] {
-  lines.filter(line => not is_blank_or_comment(line)).map(line => line.cut('\t').0)
+// The rest of this file is the two formats as README.md and NOTES.md give them. It calls none of
+// the code above, so that a slip there can't change both.
+spec fn is_skipped(line: [u8]) -> Bool {
+  utf8_chars(line).all(c => is_blank_char(c))
+    or (line.size >= 2 and line[0] == '#' and line[1] == ' ')
+}
+
+spec fn entries(lines: [Str]) -> [Str] { lines.filter(line => not is_skipped(line)) }
+
+spec fn names_listed(lines: [Str]) -> [Str] { entries(lines).map(line => line.cut('\t').0) }
+
+spec fn describes(line: [u8], file: File) -> Bool {
+  columns = line.parts('\t')
+  columns.size == 3
+    and columns[0] == file.name
+    and parsed_int(columns[1]) == file.address
+    and parsed_int(columns[2]) == file.blocks
+}
+
+spec fn is_good_entry(line: [u8]) -> Bool {
+  columns = line.parts('\t')
+  columns.size == 3
+    and is_good_name(columns[0])
+    and parsed_int(columns[1]) is some(address)
+    and parsed_int(columns[2]) is some(blocks)
+    and address >= 0
+    and blocks >= 1
+    and address + blocks <= tape.capacity
+}
+
+spec fn is_good_name(name: [u8]) -> Bool {
+  not utf8_chars(name).all(c => is_blank_char(c))
+    and not utf8_chars(name).any(c => is_control(c))
+    and not name.starts_with("\u{feff}")
+}
+
+spec fn is_control(code: Int) -> Bool {
+  0 <= code < 0x11_0000 and Char.of(u32(code)) is some(c) and c.is_unsafe_to_print()
 }
