@@ -2,12 +2,13 @@
 //
 // A catalogue has a line for each file: its name, address and size in blocks, with tabs between. A
 // list has a name on each line, and anything after a tab is ignored, so a plan is a list too.
+import ./lines as text_lines
 import ./tape { Address, BlockCount, File }
 
 const byte_order_mark = "\u{feff}"
 
 pub type Catalogue { by_name: Map<Text, File> }
-  claim every name, file in @by_name { file.name == name }
+  claim every name, file in @by_name { file.name == name and can_be_listed(name) }
 
 // Every file, in the catalogue's order.
 pub spec fn Catalogue.contents(self) -> [File] { @by_name.entry_list().map(entry => entry.value) }
@@ -17,6 +18,12 @@ pub spec fn Catalogue.has(self, file: File) -> Bool { @by_name.get(file.name) ==
 
 pub proof fn it_has_just_its_contents(known: Catalogue, file: File) {
   claim known.has(file) == known.contents().has(file)
+}
+
+// A list of a catalogue's files leads back to those files.
+pub proof fn a_list_reads_back(known: Catalogue, files: [File], list: Str) {
+  require is_list_of(list.lines(), files), every file in files { known.has(file) }
+  claim known.look_up(list) == files
 }
 
 pub table Problem | message: Str {
@@ -57,7 +64,10 @@ pub fn Catalogue.parse(text: Str) -> Catalogue {
 
     invariant by_name.size == done.size <= index
     invariant every at, entry in by_name.entry_list() {
-      describes(done[at], entry.value) and entry.key == entry.value.name and is_good_entry(done[at])
+      describes(done[at], entry.value)
+        and entry.key == entry.value.name
+        and can_be_listed(entry.key)
+        and is_good_entry(done[at])
     }
 
     invariant lines[..index].all(earlier => not earlier.has('\r'))
@@ -109,7 +119,28 @@ pub fn catalogue_text(files: [File]) -> Text {
   text
 }
 
-pub fn list_text(files: [File]) -> Text { files.map(file => "{file.name}\n").join("") }
+pub fn list_text(files: [File]) -> Text {
+  claim if can_all_be_listed(files) { is_list_of(result.lines(), files) }
+
+  text_lines.text_of(files.map(file => file.name))
+}
+
+// The lines ask for just these files, in this order.
+pub spec fn is_list_of(lines: [Str], files: [File]) -> Bool {
+  lines.all(line => not line.has('\r')) and names_listed(lines) == files.map(file => file.name)
+}
+
+pub spec fn can_all_be_listed(files: [File]) -> Bool {
+  every file in files { can_be_listed(file.name) }
+}
+
+// Wherever it stands in a list, this name is read as itself.
+pub spec fn can_be_listed(name: [u8]) -> Bool {
+  text_lines.is_one_line(name)
+    and not name.has('\t')
+    and not is_skipped(name)
+    and not name.starts_with("\u{feff}")
+}
 
 // A comment needs the space, so that a file such as #12.tif isn't taken for one.
 fn is_blank_or_comment(line: Str) -> Bool {
@@ -121,8 +152,12 @@ fn is_blank_or_comment(line: Str) -> Bool {
 fn parse_file(line: Str) -> File {
   claim succeeds == is_good_entry(line)
   claim if succeeds { describes(line, result) }
+  claim if succeeds and text_lines.is_one_line(line) and not is_skipped(line) {
+    can_be_listed(result.name)
+  }
 
   [name, address_text, blocks_text] = line.split('\t').list() else fail Problem.bad_columns
+  prove name.bytes.is_prefix_of(line.bytes) and not name.has('\t')
   if name.is_blank() or name.char_list().any(c => c.is_unsafe_to_print()) { fail Problem.bad_name }
   if name.starts_with(byte_order_mark) { fail Problem.marked_name }
   address = parse_address(address_text) else fail Problem.bad_address
