@@ -5,6 +5,7 @@ import cli
 import io
 import system
 import ./catalogue { BadLine, Catalogue }
+import ./clock
 import ./drive
 import ./made_up
 import ./plan { Plan }
@@ -58,7 +59,7 @@ fn run(command: Command) -> Text {
     :sample(catalogue_file, options) => sample(read_catalogue(catalogue_file).files(), options)
     :replay(catalogue_file, list) => {
       order = read_list(read_catalogue(catalogue_file), list)
-      "{report.clock_time(drive.replay(order))}\n"
+      "{clock.text(drive.replay(order))}\n"
     }
   }
 }

@@ -1,5 +1,6 @@
 // Words the results for the person who asked.
 import unicode
+import ./clock
 import ./cost
 import ./plan { Plan, Route }
 import ./tape { File }
@@ -34,17 +35,5 @@ fn comparison_text(plan: Plan) -> Text {
 
 fn comparison_row(label: Str, route: Route) -> List<Text> {
   reading_ms = cost.total_read_ms(route.order)
-  ["# {label}", clock_time(route.ms - reading_ms), clock_time(reading_ms), clock_time(route.ms)]
+  ["# {label}", clock.text(route.ms - reading_ms), clock.text(reading_ms), clock.text(route.ms)]
 }
-
-// Returns hours, minutes and seconds. It isn't rounded, so equal times look equal and no others do.
-pub fn clock_time(ms: Int) -> Text {
-  require ms >= 0
-
-  seconds = ms / 1000
-  "{seconds / 3600}:{(seconds / 60 % 60).zero_pad(2)}:{(seconds % 60).zero_pad(2)}.{(ms % 1000).zero_pad(3)}"
-}
-
-expect clock_time(0) == "0:00:00.000"
-expect clock_time(3_599_999) == "0:59:59.999"
-expect clock_time(90_061_001) == "25:01:01.001"
