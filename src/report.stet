@@ -1,7 +1,8 @@
 // Words the results for the person who asked.
-import unicode
 import ./clock
+import ./columns { Row }
 import ./cost
+import ./lines
 import ./plan { Plan, Route }
 import ./tape { File }
 
@@ -20,20 +21,20 @@ fn order_text(order: [File]) -> Text {
 }
 
 fn comparison_text(plan: Plan) -> Text {
-  table_text = unicode.format_table(
-    [
-      ["# {plan.chosen.order.size.with_noun("file", "files")}", "winding", "reading", "total"],
-      comparison_row("this plan", plan.chosen),
-      comparison_row("address order", plan.by_address),
-      comparison_row("request order", plan.by_request),
-    ],
-    [:left, :right, :right, :right],
-  )
-
-  "\n{table_text}"
+  count = plan.chosen.order.size.with_noun("file", "files")
+  rows = [
+    Row { label: "# {count}", cells: ["winding", "reading", "total"] },
+    comparison_row("# this plan", plan.chosen),
+    comparison_row("# address order", plan.by_address),
+    comparison_row("# request order", plan.by_request),
+  ]
+  "\n{lines.text_of(columns.aligned(rows))}"
 }
 
-fn comparison_row(label: Str, route: Route) -> List<Text> {
+fn comparison_row(label: Str, route: Route) -> Row {
   reading_ms = cost.total_read_ms(route.order)
-  ["# {label}", clock.text(route.ms - reading_ms), clock.text(reading_ms), clock.text(route.ms)]
+  Row {
+    label,
+    cells: [clock.text(route.ms - reading_ms), clock.text(reading_ms), clock.text(route.ms)],
+  }
 }
