@@ -142,6 +142,39 @@ pub spec fn can_be_listed(name: [u8]) -> Bool {
     and not name.starts_with("\u{feff}")
 }
 
+pub spec fn asks_for(line: [u8], file: File) -> Bool {
+  text_lines.is_one_line(line) and not is_skipped(line) and line.cut('\t').0 == file.name
+}
+
+pub proof fn more_columns_are_ignored(file: File, more: Str) {
+  require can_be_listed(file.name), text_lines.is_one_line(more)
+  claim asks_for(file.name.bytes + ['\t'] + more, file)
+
+  utf8_chars_join(file.name, ['\t'] + more.bytes)
+  cut_join(file.name, '\t', more)
+}
+
+// Lines that ask for the files are still a list of them with comments above and below.
+pub proof fn comments_leave_a_list(lines: [Str], first: Int, files: [File]) {
+  require 0 <= first and first + files.size <= lines.size
+  require every at, file in files { asks_for(lines[first + at], file) }
+  require every at, line in lines {
+    first <= at < first + files.size
+      or ((line == "" or line.starts_with("# ")) and text_lines.is_one_line(line))
+  }
+
+  claim is_list_of(lines, files)
+
+  above = lines[..first]
+  requests = lines[first..first + files.size]
+  below = lines[first + files.size..]
+  prove lines == above + requests + below
+  prove entries(above) == [] and entries(below) == []
+  prove every at, line in requests { asks_for(line, files[at]) }
+  prove entries(requests) == requests
+  prove entries(lines) == requests
+}
+
 // A comment needs the space, so that a file such as #12.tif isn't taken for one.
 fn is_blank_or_comment(line: Str) -> Bool {
   claim result == is_skipped(line)

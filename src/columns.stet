@@ -47,13 +47,16 @@ fn with_cell(line: Str, cell: Str, width: Size) -> Text {
 
 pub spec fn shows(line: [u8], row: Row) -> Bool {
   line.starts_with(row.label)
-    and words(line)
-      == words(row.label) + words(row.cells[0]) + words(row.cells[1]) + words(row.cells[2])
-    and if lines.is_one_line(row.label) and row.cells.all(cell => lines.is_one_line(cell)) {
-      lines.is_one_line(line)
-    } else {
-      true
-    }
+    and words(line) == row.words()
+    and (lines.is_one_line(line) or not row.is_one_line())
+}
+
+pub spec fn Row.words(self) -> [List<u8>] {
+  words(@label) + words(@cells[0]) + words(@cells[1]) + words(@cells[2])
+}
+
+pub spec fn Row.is_one_line(self) -> Bool {
+  lines.is_one_line(@label) and @cells.all(cell => lines.is_one_line(cell))
 }
 
 // What stands between the spaces.
@@ -68,4 +71,12 @@ proof fn a_gap_parts_words(left: [u8], gap: Int, right: [u8]) {
   prove left + repeated_byte(' ', gap) + right == left + [' '] + rest
   parts_join(left, ' ', rest)
   if gap > 1 { a_gap_parts_words([], gap - 1, right) }
+}
+
+pub proof fn three_words(a: [u8], b: [u8], c: [u8]) {
+  require every word in [a, b, c] { word.size > 0 and not word.has(' ') }
+  claim words(a + [' '] + b + [' '] + c) == [a, b, c]
+
+  parts_join(a, ' ', b)
+  parts_join(a + [' '] + b, ' ', c)
 }

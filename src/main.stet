@@ -78,7 +78,9 @@ fn read_catalogue(file: cli.File) -> Catalogue {
 }
 
 fn read_list(known: Catalogue, list: cli.FileOrDash) -> List<File> {
-  claim if succeeds { result.size <= tape.most_files }
+  claim if succeeds {
+    result.size <= tape.most_files and catalogue.can_all_be_listed(result)
+  }
 
   source = if list.file() is none { "standard input" } else { list.text() }
   text = read_text(io.reader_or_stdin(list.path()), source)

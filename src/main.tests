@@ -1,5 +1,7 @@
 // These tests run the real main on a simulated machine.
 import server/scenarios { CommandResult, run_command, start_command, write_file }
+import ./cost
+import ./fixtures { Crowded }
 
 fn with_tool(scene: fn()) {
   files = [("tape", "a\t0\t10\nb\t10\t20\nc\t99000\t100\n"), ("wanted", "c\nb\na\n")]
@@ -42,6 +44,69 @@ test "the printed plan has each file once, and replays in the printed time" (nam
       printed.lines().first_where(line => line.starts_with("# this plan")) else panic("no time")
     replayed = run_command("replay tape -", input: printed).stdout
     expect summary.ends_with(" {replayed.trim()}")
+  })
+}
+
+// Names made of these come close to comments, numbers and the comparison's rows.
+table Piece | text: Str {
+  hash      | "#"
+  space     | " "
+  digit     | "7"
+  accent    | "é"
+  label     | "this plan"
+}
+
+data Entry { name: [Piece; 3], place: Crowded?, anywhere: File }
+
+// Leaves out the entries that a catalogue couldn't have: a blank name, a repeat or a comment.
+fn drawn_files(entries: [Entry]) -> List<File> {
+  var files = List<File>()
+  for entry in entries {
+    name = entry.name.map(piece => piece.text).join("")
+    if name.is_blank() or name.starts_with("# ") or files.any(file => file.name == name) {
+      continue
+    }
+
+    place = entry.place?.file() else entry.anywhere
+    files.push(File { ..place, name })
+  }
+
+  files
+}
+
+fn check_row(line: Str, label: Str, order: [File]) {
+  total_ms = drive.replay(order)
+  reading_ms = order.sum(file => cost.read_ms(file))
+  times = [total_ms - reading_ms, reading_ms, total_ms].map(ms => clock.text(ms))
+  expect line.words().list().join(" ") == "# {label} {times.join(" ")}"
+}
+
+test "each row of a printed plan is right, for any catalogue" (
+  entries: List<Entry>,
+  picks: List<u8>,
+) with scenarios {
+  files = drawn_files(entries)
+  wanted = if files.is_empty() { files } else { picks.map(pick => files[Int(pick) % files.size]) }
+  var once_each = List<File>()
+  for file in wanted { once_each.push_unique(file) }
+
+  with_tool(() => {
+    write_file("tape", catalogue.catalogue_text(files))
+    printed = run_command("plan tape -", input: catalogue.list_text(wanted)).stdout
+    lines = printed.lines()
+    count = once_each.size
+    expect lines.size == count + 6
+
+    order = lines[1..=count].map(
+      line => files.first_where(file => line.starts_with("{file.name}\t"))
+        else panic("no such file")
+    )
+    expect Set.of(order) == Set.of(once_each)
+    check_row(lines[count + 3], "this plan", order)
+    check_row(lines[count + 4], "address order", once_each.sorted_by(file => file.address))
+    check_row(lines[count + 5], "request order", once_each)
+    expect run_command("replay tape -", input: printed).stdout
+      == "{clock.text(drive.replay(order))}\n"
   })
 }
 

@@ -1,40 +1,145 @@
 // Words the results for the person who asked.
+import ./catalogue
 import ./clock
-import ./columns { Row }
+import ./columns { Row, words }
 import ./cost
 import ./lines
 import ./plan { Plan, Route }
-import ./tape { File }
+import ./tape { File, Spot }
 
 // All but the files' lines are comments, so the whole text can be given to `replay`.
-pub fn plan_text(plan: Plan) -> Text { order_text(plan.chosen.order) + comparison_text(plan) }
+pub fn plan_text(plan: Plan) -> Text {
+  proved require catalogue.can_all_be_listed(plan.chosen.order)
+  claim shows_plan(result.lines(), plan)
+  claim catalogue.is_list_of(result.lines(), plan.chosen.order)
 
-fn order_text(order: [File]) -> Text {
-  var text = "# name\twrap\toffset\thop_ms\n", head = tape.load_point
-  for file in order {
-    start = file.start()
-    text.add("{file.name}\t{start.wrap}\t{start.offset}\t{cost.hop_ms(head, start)}\n")
-    head = file.end()
-  }
-
+  reads = read_lines(plan.chosen.order)
+  comparison = comparison_lines(plan)
+  var all: List<Text> = ["# name\twrap\toffset\thop_ms"]
+  all.extend(reads)
+  all.push("")
+  all.extend(comparison)
+  prove lines.can_be_joined(all)
+  text = lines.text_of(all)
+  spec printed = text.lines()
+  prove printed == all
+  spec count = plan.chosen.order.size
+  prove every at in 0..count { printed[at + 1] == reads[at] }
+  prove printed[count + 2..] == comparison
+  proof catalogue.comments_leave_a_list(printed, 1, plan.chosen.order)
   text
 }
 
-fn comparison_text(plan: Plan) -> Text {
-  count = plan.chosen.order.size.with_noun("file", "files")
+fn read_lines(order: [File]) -> List<Text> {
+  proved require catalogue.can_all_be_listed(order)
+  claim result.size == order.size
+  claim every at, file in order {
+    shows_read(result[at], cost.head_after(order[..at]), file)
+      and catalogue.asks_for(result[at], file)
+  }
+
+  var reads = List<Text>(), head = tape.load_point
+  for at, file in order {
+    invariant reads.size == at and head == cost.head_after(order[..at])
+    invariant every done in 0..at {
+      shows_read(reads[done], cost.head_after(order[..done]), order[done])
+        and catalogue.asks_for(reads[done], order[done])
+    }
+
+    reads.push(read_line(head, file))
+    head = file.end()
+  }
+
+  reads
+}
+
+fn read_line(head: Spot, file: File) -> Text {
+  proved require catalogue.can_be_listed(file.name)
+  claim shows_read(result, head, file) and catalogue.asks_for(result, file)
+
+  start = file.start()
+  details = "{start.wrap}\t{start.offset}\t{cost.hop_ms(head, start)}"
+  proof catalogue.more_columns_are_ignored(file, details)
+  proof parts_join(file.name, '\t', details)
+  "{file.name}\t{details}"
+}
+
+fn comparison_lines(plan: Plan) -> List<Text> {
+  claim shows_comparison(result, plan)
+  claim every line in result { line.starts_with("# ") and lines.is_one_line(line) }
+
   rows = [
-    Row { label: "# {count}", cells: ["winding", "reading", "total"] },
+    heading(plan.chosen.order.size),
     comparison_row("# this plan", plan.chosen),
     comparison_row("# address order", plan.by_address),
     comparison_row("# request order", plan.by_request),
   ]
-  "\n{lines.text_of(columns.aligned(rows))}"
+  columns.aligned(rows)
+}
+
+fn heading(count: Size) -> Row {
+  claim is_comment(result) and is_heading(result.words(), count)
+
+  label = "# {count.with_noun("file", "files")}"
+  spec noun = if count == 1 { "file" } else { "files" }
+  prove label == "#".bytes + [' '] + decimal_with_commas(count) + [' '] + noun
+  proof columns.three_words("#", decimal_with_commas(count), noun)
+  Row { label, cells: ["winding", "reading", "total"] }
 }
 
 fn comparison_row(label: Str, route: Route) -> Row {
+  proved require label.starts_with("# ") and lines.is_one_line(label)
+  claim is_comment(result) and has_times(result.words(), words(label), route)
+
   reading_ms = cost.total_read_ms(route.order)
   Row {
     label,
     cells: [clock.text(route.ms - reading_ms), clock.text(reading_ms), clock.text(route.ms)],
   }
 }
+
+// What a printed plan says, line by line, as someone would read it.
+pub spec fn shows_plan(printed: [Str], plan: Plan) -> Bool {
+  order = plan.chosen.order
+  printed.size == order.size + 6
+    and printed[0] == "# name\twrap\toffset\thop_ms"
+    and (every at, file in order {
+      shows_read(printed[at + 1], cost.head_after(order[..at]), file)
+    })
+    and printed[order.size + 1] == ""
+    and shows_comparison(printed[order.size + 2..], plan)
+}
+
+spec fn shows_read(line: [u8], head: Spot, file: File) -> Bool {
+  cells = line.parts('\t')
+  cells.size == 4
+    and cells[0] == file.name
+    and parsed_int(cells[1]) == file.start().wrap
+    and parsed_int(cells[2]) == file.start().offset
+    and parsed_int(cells[3]) == cost.hop_ms(head, file.start())
+}
+
+spec fn shows_comparison(rows: [[u8]], plan: Plan) -> Bool {
+  rows.size == 4
+    and is_heading(words(rows[0]), plan.chosen.order.size)
+    and has_times(words(rows[1]), words("# this plan"), plan.chosen)
+    and has_times(words(rows[2]), words("# address order"), plan.by_address)
+    and has_times(words(rows[3]), words("# request order"), plan.by_request)
+}
+
+spec fn is_heading(row: [List<u8>], count: Int) -> Bool {
+  noun = if count == 1 { "file" } else { "files" }
+  row == ["#", decimal_with_commas(count), noun, "winding", "reading", "total"]
+}
+
+// The row has its label, and then the route's three times. The drive takes `recall_ms` to replay
+// it.
+spec fn has_times(row: [List<u8>], label: [List<u8>], route: Route) -> Bool {
+  row.size == label.size + 3
+    and row[..label.size] == label
+    and clock.shows(row[label.size], cost.recall_ms(route.order) - cost.reading_ms(route.order))
+    and clock.shows(row[label.size + 1], cost.reading_ms(route.order))
+    and clock.shows(row[label.size + 2], cost.recall_ms(route.order))
+}
+
+spec fn is_comment(row: Row) -> Bool { row.label.starts_with("# ") and row.is_one_line() }
