@@ -6,6 +6,7 @@ import io
 import system
 import ./catalogue { BadLine, Catalogue }
 import ./clock
+import ./cost
 import ./drive
 import ./made_up
 import ./plan { Plan }
@@ -34,6 +35,11 @@ Command is cli.Cli
 type BadInput { message: Text }
 
 fn main() -> u8 {
+  // Once a command has worked out its answer, success means that just that was printed.
+  claim if result == 0 {
+    every run(_) returned output { io.printed() == output }
+  }
+
   command = cli.read<Command>("tape-recall") catch e { return cli.report(e) }
   output = run(command) catch e {
     return match e {
@@ -50,10 +56,24 @@ fn main() -> u8 {
 }
 
 fn run(command: Command) -> Text {
+  claim before read_list(known, _) {
+    last read_catalogue returned parsed and identical(known, parsed)
+  }
+
+  claim if succeeds and command is :plan(_, _) {
+    any read_list(known, _) returned requested { result == plan_output(known, requested) }
+  }
+
+  claim if succeeds and command is :replay(_, _) {
+    any read_list(_, _) returned order {
+      clock.shows(result.bytes[..max(result.size - 1, 0)], drive.replay(order))
+    }
+  }
+
   match command {
     :plan(catalogue_file, list) => {
-      requested = read_list(read_catalogue(catalogue_file), list)
-      report.plan_text(Plan.new(requested))
+      known = read_catalogue(catalogue_file)
+      plan_output(known, read_list(known, list))
     }
     :catalogue(options) => catalogue.catalogue_text(made_up.catalogue(options.seed))
     :sample(catalogue_file, options) => sample(read_catalogue(catalogue_file).files(), options)
@@ -62,6 +82,37 @@ fn run(command: Command) -> Text {
       "{clock.text(drive.replay(order))}\n"
     }
   }
+}
+
+fn plan_output(known: Catalogue, requested: [File]) -> Text {
+  proved require requested.size <= tape.most_files and every file in requested { known.has(file) }
+
+  // The spec's rules hold of the text itself, when it's read back as `replay` would read it.
+  claim known.look_up(result) returns order
+    and keeps_the_rules(result.lines(), order, requested, Plan.new(requested).by_address.order)
+
+  planned = Plan.new(requested)
+  text = report.plan_text(planned)
+  proof catalogue.a_list_reads_back(known, planned.chosen.order, text)
+  text
+}
+
+// The drive is proved to take `recall_ms` to replay an order.
+spec fn keeps_the_rules(
+  printed: [Str],
+  order: [File],
+  requested: [File],
+  by_address: [File],
+) -> Bool {
+  by_request = plan.without_repeats(requested)
+  (every file in requested { order.count_of(file) == 1 })
+    and (every file in order { requested.has(file) })
+    and is_permutation(by_address, by_request)
+    and by_address.is_sorted_by(file => file.address)
+    and cost.recall_ms(order) <= cost.recall_ms(requested)
+    and cost.recall_ms(order) <= cost.recall_ms(by_request)
+    and cost.recall_ms(order) <= cost.recall_ms(by_address)
+    and report.shows_plan(printed, order, by_address, by_request)
 }
 
 fn sample(files: [File], options: Sample) -> Text {
@@ -73,13 +124,21 @@ fn sample(files: [File], options: Sample) -> Text {
 }
 
 fn read_catalogue(file: cli.File) -> Catalogue {
+  claim if succeeds {
+    any read_text(_, _) returned text { identical(result, Catalogue.parse(text)) }
+  }
+
   text = read_text(io.reader(file.path()), file.text())
   Catalogue.parse(text) catch line { fail bad_line(file.text(), line) }
 }
 
 fn read_list(known: Catalogue, list: cli.FileOrDash) -> List<File> {
   claim if succeeds {
-    result.size <= tape.most_files and catalogue.can_all_be_listed(result)
+    result.size <= tape.most_files and every file in result { known.has(file) }
+  }
+
+  claim if succeeds {
+    any read_text(_, _) returned text { result == known.look_up(text) }
   }
 
   source = if list.file() is none { "standard input" } else { list.text() }
@@ -90,6 +149,9 @@ fn read_list(known: Catalogue, list: cli.FileOrDash) -> List<File> {
 // A file takes at least a byte to name, so this limit keeps the count of files within theirs.
 fn read_text(take reader: io.Reader, source: Str) -> Text {
   claim if succeeds { result.size <= tape.most_files }
+  claim if succeeds {
+    any io.Reader.read_all(_, _) returned bytes { result.bytes == bytes }
+  }
 
   reader.read_all(max_bytes: tape.most_files).into_text()
     else fail BadInput { message: "{source}: it isn't UTF-8" }

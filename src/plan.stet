@@ -94,7 +94,7 @@ fn first_mentions(requested: [File]) -> List<File> {
   files
 }
 
-spec fn without_repeats(files: [File]) -> [File] {
+pub spec fn without_repeats(files: [File]) -> [File] {
   claim every file: File {
     result.count_of(file) == if files.has(file) { 1 } else { 0 }
   }

@@ -10,7 +10,7 @@ import ./tape { File, Spot }
 // All but the files' lines are comments, so the whole text can be given to `replay`.
 pub fn plan_text(plan: Plan) -> Text {
   proved require catalogue.can_all_be_listed(plan.chosen.order)
-  claim shows_plan(result.lines(), plan)
+  claim shows_plan(result.lines(), plan.chosen.order, plan.by_address.order, plan.by_request.order)
   claim catalogue.is_list_of(result.lines(), plan.chosen.order)
 
   reads = read_lines(plan.chosen.order)
@@ -65,7 +65,7 @@ fn read_line(head: Spot, file: File) -> Text {
 }
 
 fn comparison_lines(plan: Plan) -> List<Text> {
-  claim shows_comparison(result, plan)
+  claim shows_comparison(result, plan.chosen.order, plan.by_address.order, plan.by_request.order)
   claim every line in result { line.starts_with("# ") and lines.is_one_line(line) }
 
   rows = [
@@ -89,7 +89,7 @@ fn heading(count: Size) -> Row {
 
 fn comparison_row(label: Str, route: Route) -> Row {
   proved require label.starts_with("# ") and lines.is_one_line(label)
-  claim is_comment(result) and has_times(result.words(), words(label), route)
+  claim is_comment(result) and has_times(result.words(), words(label), route.order)
 
   reading_ms = cost.total_read_ms(route.order)
   Row {
@@ -99,15 +99,19 @@ fn comparison_row(label: Str, route: Route) -> Row {
 }
 
 // What a printed plan says, line by line, as someone would read it.
-pub spec fn shows_plan(printed: [Str], plan: Plan) -> Bool {
-  order = plan.chosen.order
+pub spec fn shows_plan(
+  printed: [Str],
+  order: [File],
+  by_address: [File],
+  by_request: [File],
+) -> Bool {
   printed.size == order.size + 6
     and printed[0] == "# name\twrap\toffset\thop_ms"
     and (every at, file in order {
       shows_read(printed[at + 1], cost.head_after(order[..at]), file)
     })
     and printed[order.size + 1] == ""
-    and shows_comparison(printed[order.size + 2..], plan)
+    and shows_comparison(printed[order.size + 2..], order, by_address, by_request)
 }
 
 spec fn shows_read(line: [u8], head: Spot, file: File) -> Bool {
@@ -119,12 +123,17 @@ spec fn shows_read(line: [u8], head: Spot, file: File) -> Bool {
     and parsed_int(cells[3]) == cost.hop_ms(head, file.start())
 }
 
-spec fn shows_comparison(rows: [[u8]], plan: Plan) -> Bool {
+spec fn shows_comparison(
+  rows: [[u8]],
+  order: [File],
+  by_address: [File],
+  by_request: [File],
+) -> Bool {
   rows.size == 4
-    and is_heading(words(rows[0]), plan.chosen.order.size)
-    and has_times(words(rows[1]), words("# this plan"), plan.chosen)
-    and has_times(words(rows[2]), words("# address order"), plan.by_address)
-    and has_times(words(rows[3]), words("# request order"), plan.by_request)
+    and is_heading(words(rows[0]), order.size)
+    and has_times(words(rows[1]), words("# this plan"), order)
+    and has_times(words(rows[2]), words("# address order"), by_address)
+    and has_times(words(rows[3]), words("# request order"), by_request)
 }
 
 spec fn is_heading(row: [List<u8>], count: Int) -> Bool {
@@ -132,14 +141,13 @@ spec fn is_heading(row: [List<u8>], count: Int) -> Bool {
   row == ["#", decimal_with_commas(count), noun, "winding", "reading", "total"]
 }
 
-// The row has its label, and then the route's three times. The drive takes `recall_ms` to replay
-// it.
-spec fn has_times(row: [List<u8>], label: [List<u8>], route: Route) -> Bool {
+// The row has its label, and then the winding, reading and total. The drive takes `recall_ms`.
+spec fn has_times(row: [List<u8>], label: [List<u8>], order: [File]) -> Bool {
   row.size == label.size + 3
     and row[..label.size] == label
-    and clock.shows(row[label.size], cost.recall_ms(route.order) - cost.reading_ms(route.order))
-    and clock.shows(row[label.size + 1], cost.reading_ms(route.order))
-    and clock.shows(row[label.size + 2], cost.recall_ms(route.order))
+    and clock.shows(row[label.size], cost.recall_ms(order) - cost.reading_ms(order))
+    and clock.shows(row[label.size + 1], cost.reading_ms(order))
+    and clock.shows(row[label.size + 2], cost.recall_ms(order))
 }
 
 spec fn is_comment(row: Row) -> Bool { row.label.starts_with("# ") and row.is_one_line() }
