@@ -36,3 +36,9 @@ test "a file that's requested twice is read once" {
   plan = Plan.new([b, a, b])
   expect plan.chosen.order == [a, b] and plan.by_request.order == [b, a]
 }
+
+test "in address order, files at the same address keep their request order" {
+  (long, short, first) = (file_at(10, 9), file_at(10, 1), file_at(0, 1))
+  expect Plan.new([long, short, first]).by_address.order == [first, long, short]
+  expect Plan.new([short, long, first]).by_address.order == [first, short, long]
+}

@@ -36,4 +36,7 @@ check_plan 1000 15
 [ "$(ms "$(printed 'address order' 4)")" -gt $((4 * 3600000)) ]
 "$PROGRAM" plan tape wanted | cmp - plan
 
+# The plan is the same on every machine. Only a change to the search should change this sum.
+[ "$(cksum < plan)" = '1040570698 44357' ]
+
 check_plan "$(names tape | wc -l)" 60

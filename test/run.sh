@@ -11,6 +11,14 @@ echo z | "$PROGRAM" replay tape - > out 2> err || code=$?
 [ ! -s out ]
 grep -q 'no file of this name' err
 
+# A plan that couldn't be saved mustn't look like a success.
+if [ -w /dev/full ]; then
+  code=0
+  "$PROGRAM" plan tape tape > /dev/full 2> err || code=$?
+  [ "$code" = 3 ]
+  grep -q 'the output is incomplete' err
+fi
+
 "$PROGRAM" catalogue > tape
 "$PROGRAM" sample tape > wanted
 [ "$(sort -u wanted | wc -l)" -eq 1000 ]
