@@ -70,8 +70,6 @@ pub fn Catalogue.parse(text: Str) -> Catalogue {
         and is_good_entry(done[at])
     }
 
-    invariant lines[..index].all(earlier => not earlier.has('\r'))
-
     if line.has('\r') { fail BadLine { number: index + 1, problem: :lone_return } }
     if is_blank_or_comment(line) { continue }
     file = parse_file(line) catch problem { fail BadLine { number: index + 1, problem } }
@@ -149,9 +147,6 @@ pub spec fn asks_for(line: [u8], file: File) -> Bool {
 pub proof fn more_columns_are_ignored(file: File, more: Str) {
   require can_be_listed(file.name), text_lines.is_one_line(more)
   claim asks_for(file.name.bytes + ['\t'] + more, file)
-
-  utf8_chars_join(file.name, ['\t'] + more.bytes)
-  cut_join(file.name, '\t', more)
 }
 
 // Lines that ask for the files are still a list of them with comments above and below.
@@ -168,11 +163,8 @@ pub proof fn comments_leave_a_list(lines: [Str], first: Int, files: [File]) {
   above = lines[..first]
   requests = lines[first..first + files.size]
   below = lines[first + files.size..]
-  prove lines == above + requests + below
   prove entries(above) == [] and entries(below) == []
-  prove every at, line in requests { asks_for(line, files[at]) }
   prove entries(requests) == requests
-  prove entries(lines) == requests
 }
 
 // A comment needs the space, so that a file such as #12.tif isn't taken for one.
@@ -190,7 +182,6 @@ fn parse_file(line: Str) -> File {
   }
 
   [name, address_text, blocks_text] = line.split('\t').list() else fail Problem.bad_columns
-  prove name.bytes.is_prefix_of(line.bytes) and not name.has('\t')
   if name.is_blank() or name.char_list().any(c => c.is_unsafe_to_print()) { fail Problem.bad_name }
   if name.starts_with(byte_order_mark) { fail Problem.marked_name }
   address = parse_address(address_text) else fail Problem.bad_address

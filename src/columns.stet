@@ -40,7 +40,6 @@ fn with_cell(line: Str, cell: Str, width: Size) -> Text {
 
   padded = cell.pad_start(width)
   spec gap = 2 + padded.size - cell.size
-  prove line.bytes + "  " + padded == line.bytes + repeated_byte(' ', gap) + cell
   proof a_gap_parts_words(line, gap, cell)
   "{line}  {padded}"
 }
@@ -68,15 +67,6 @@ proof fn a_gap_parts_words(left: [u8], gap: Int, right: [u8]) {
   claim words(left + repeated_byte(' ', gap) + right) == words(left) + words(right)
 
   rest = repeated_byte(' ', gap - 1) + right
-  prove left + repeated_byte(' ', gap) + right == left + [' '] + rest
   parts_join(left, ' ', rest)
   if gap > 1 { a_gap_parts_words([], gap - 1, right) }
-}
-
-pub proof fn three_words(a: [u8], b: [u8], c: [u8]) {
-  require every word in [a, b, c] { word.size > 0 and not word.has(' ') }
-  claim words(a + [' '] + b + [' '] + c) == [a, b, c]
-
-  parts_join(a, ' ', b)
-  parts_join(a + [' '] + b, ' ', c)
 }

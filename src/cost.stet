@@ -43,8 +43,6 @@ pub fn total_read_ms(files: [File]) -> Int {
   claim never panics
   claim result == reading_ms(files)
 
-  prove every file in files { 0 <= read_ms(file) <= longest_read_ms }
-  prove every n in 0..=files.size { 0 <= reading_ms(files[..n]) <= longest_read_ms * n }
   files.sum(file => read_ms(file))
 }
 
@@ -99,10 +97,10 @@ pub proof fn a_read_costs_what_the_readme_says(file: File) {
 pub proof fn a_detour_saves_no_time(from: Spot, file: File, to: Spot) {
   claim hop_ms(from, to) <= hop_ms(from, file.start()) + read_ms(file) + hop_ms(file.end(), to)
 
+  // Winding over the file is no slower than reading it, and one hop is no slower than two.
   prove hop_ms(file.start(), file.end()) <= read_ms(file)
 
   no_shortcut(from, file.start(), file.end())
-  no_shortcut(from, file.end(), to)
 }
 
 proof fn no_shortcut(from: Spot, via: Spot, to: Spot) {

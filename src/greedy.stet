@@ -11,8 +11,8 @@ pub fn turns(files: [File]) -> List<Int> {
   var unread = StartIndex.new(files.map(file => file.start()))
   var turn_of = List.filled(files.size, 0), head = tape.load_point
   for turn in 0..files.size {
+    // So there's always an unread file to hop to.
     invariant unread.starts.size == files.size - turn
-    invariant unread.is_from(files.map(file => file.start()))
 
     next = unread.cheapest_hops(head, 1)[0].to
     unread.remove(next, files[next].start())

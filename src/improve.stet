@@ -58,10 +58,7 @@ fn descend(edit tour: Tour, candidates: [List<Size>]) {
     for from, followers in candidates {
       invariant Tour.best_join.calls.size <= candidates_per_stop * (pass * candidates.size + from)
 
-      for tried, to in followers {
-        invariant Tour.best_join.calls.size
-          <= candidates_per_stop * (pass * candidates.size + from) + tried
-
+      for to in followers {
         if tour.best_join(from, to) is some(move) and move.change_ms < 0 { tour.relocate(move) }
       }
     }

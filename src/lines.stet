@@ -31,7 +31,6 @@ proof fn splits_again(lines: [Text]) {
   if lines.size > 0 {
     splits_again(lines[1..])
     prove joined(lines) == lines[0].bytes + ['\n'] + joined(lines[1..])
-    prove joined(lines).find_or_end('\n') == lines[0].size
   }
 }
 

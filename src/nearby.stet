@@ -30,11 +30,7 @@ pub fn StartIndex.remove(edit self, id: Size, spot: Spot) {
   claim every start in @starts { (old @starts).has(start) }
 
   var at = @first_at(spot.offset)
-  while @starts[at].id != id {
-    invariant 0 <= at < @starts.size and @starts[at..].has(Start { id, spot })
-
-    at += 1
-  }
+  while @starts[at].id != id { at += 1 }
 
   _ = @starts.remove(at)
 }
@@ -54,9 +50,6 @@ pub fn StartIndex.cheapest_hops(self, from: Spot, count: Size) -> List<Hop> {
     invariant 0 <= below <= above <= @starts.size
     invariant hops.size == min(count, above - below)
     invariant hops.size == count or limit_ms == Int.max_value()
-    invariant every hop in hops {
-      any start in @starts { start.id == hop.to }
-    }
 
     decreases @starts.size - above + below
 

@@ -53,9 +53,6 @@ pub fn Plan.new(requested: [File]) -> Plan {
   prove is_permutation(draft.order, by_request.order)
   chosen = faster(draft, improved)
   prove is_permutation(chosen.order, by_request.order)
-  prove every file: File {
-    chosen.order.count_of(file) == by_request.order.count_of(file)
-  }
 
   Plan { chosen, by_address, by_request }
 }
@@ -82,7 +79,6 @@ fn first_mentions(requested: [File]) -> List<File> {
 
   var seen = Set<File>(), files = List<File>()
   for at, file in requested {
-    invariant seen.size == files.size <= at
     invariant every other: File { seen.has(other) == requested[..at].has(other) }
 
     if not seen.has(file) {

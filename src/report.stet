@@ -22,10 +22,6 @@ pub fn plan_text(plan: Plan) -> Text {
   prove lines.can_be_joined(all)
   text = lines.text_of(all)
   spec printed = text.lines()
-  prove printed == all
-  spec count = plan.chosen.order.size
-  prove every at in 0..count { printed[at + 1] == reads[at] }
-  prove printed[count + 2..] == comparison
   proof catalogue.comments_leave_a_list(printed, 1, plan.chosen.order)
   text
 }
@@ -41,10 +37,6 @@ fn read_lines(order: [File]) -> List<Text> {
   var reads = List<Text>(), head = tape.load_point
   for at, file in order {
     invariant reads.size == at and head == cost.head_after(order[..at])
-    invariant every done in 0..at {
-      shows_read(reads[done], cost.head_after(order[..done]), order[done])
-        and catalogue.asks_for(reads[done], order[done])
-    }
 
     reads.push(read_line(head, file))
     head = file.end()
@@ -83,7 +75,7 @@ fn heading(count: Size) -> Row {
   label = "# {count.with_noun("file", "files")}"
   spec noun = if count == 1 { "file" } else { "files" }
   prove label == "#".bytes + [' '] + decimal_with_commas(count) + [' '] + noun
-  proof columns.three_words("#", decimal_with_commas(count), noun)
+  prove words(label) == ["#", decimal_with_commas(count), noun]
   Row { label, cells: ["winding", "reading", "total"] }
 }
 

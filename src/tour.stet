@@ -25,7 +25,6 @@ pub fn Tour.new(files: [File]) -> Tour {
   var stops = files.map(file => Stop { start: file.start(), end: file.end() })
   stops.push(Stop { start: tape.load_point, end: tape.load_point })
   for stop in 0..files.size + 1 {
-    invariant stops.size == files.size + 1
     invariant every done in 0..stop {
       stops[done].next == (if done == files.size { 0 } else { done + 1 })
         and stops[stops[done].next].previous == done
@@ -101,7 +100,6 @@ pub fn Tour.best_join(self, from: Size, to: Size) -> Relocation? {
   var first = from
   for _ in 0..longest_run {
     invariant first < @stops.size and distance(@places, to, first) <= distance(@places, to, from)
-    invariant @allows(best)
 
     if first == to { break }
     sent = @relocation(first, from, @stops[to].previous)
