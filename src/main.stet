@@ -35,9 +35,13 @@ Command is cli.Cli
 type BadInput { message: Text }
 
 fn main() -> u8 {
-  // Once a command has worked out its answer, success means that just that was printed.
+  // Success means that the command was run, and that just its answer was printed.
+  claim before run(ran) {
+    any cli.read<Command>(_, _, _, _, _) returned asked { identical(ran, asked) }
+  }
+
   claim if result == 0 {
-    every run(_) returned output { io.printed() == output }
+    cli.read<Command> failed _ or any run(_) returned output { io.printed() == output }
   }
 
   command = cli.read<Command>("tape-recall") catch e { return cli.report(e) }
