@@ -3,6 +3,7 @@
 ## Open questions
 - **Does a recall include the rewind?** The spec doesn't say. A cartridge has to be rewound before it can be unloaded, so every time here runs from the load point back to the load point.
 - **What if a file is requested twice?** "Exactly once" is taken at its word: the file is read once. Request order is then the order of first mentions.
+- **Is "minutes and not hours" owed for any thousand files?** It's taken to be about scans like the made-up tape's. Files that overlap can need over an hour: a thousand at one address do in any order.
 
 ## Rules that must always hold
 1. Every file that I ask for is in the plan exactly once, and no other file is.

@@ -49,15 +49,31 @@ A file that's read in the direction the tape is moving needs no reversal if it's
 All 104,135 files of the made-up tape take about 5 seconds. Beyond that the time grows with the square of the count, and 300,000 took half a minute.
 
 ## What's proved
-These hold for every plan that the planner returns:
-- Every requested file is in the plan exactly once, and no other file is.
-- The predicted time of the plan, and of each simpler order, is exactly what the simulated drive takes to replay it. The two are worked out separately, but share the timings and the layout of the tape.
-- The drive takes no longer on the plan than on address order, or on request order with repeats left out.
+**The plan, as it's printed.** For any catalogue and list that are accepted (`plan_output` in src/main.stet):
+- Read back as a list, the plan has every requested file exactly once, and no other file.
+- Each file's line has its own wrap and offset, and the price of the hop to it.
+- Each row of the comparison has its own order's times. The total is exactly what the simulated drive takes to replay that order, and `replay` prints the drive's time.
+- The drive takes no longer on the plan than on address order, or on request order, with or without its repeats.
+- If a command exits with 0, it printed its whole answer and nothing else.
 
-It's also proved that each request in a list leads to the catalogue's file of that name, and that the list is refused just when one of its names is unknown or it has a stray CR.
+**The input** (src/catalogue.stet):
+- Each line of a catalogue, other than blanks and comments, gives one file with the name, address and size that it says. There are no other files.
+- Each request in a list leads to the catalogue's file of that name.
+- The text of a catalogue is refused just when it breaks a rule above or in NOTES.md, and that of a list just when it has an unknown name or a stray CR.
+
+**The tape** (src/tape.stet, src/cost.stet). The prediction and the drive share the layout and the timings, so these are held to "The tape and the drive" above, with its figures written out again: where each file starts and ends, and what each hop and each read costs.
+
+**Finishing.**
+- The command never panics, on any input. It can still run out of memory.
+- Planning and replaying always end.
+- Relocating and annealing make at most 10 million tries, and 16,000 more for each file and for the load point. That's about 26 million for a thousand files, which usually take 10 million.
+
+The proofs take Stet's own libraries at their word, as on what a line, a number or a control character is.
 
 ## What's only tested
-- The drive's timings and the tape's layout, against times worked out by hand.
-- Reading a catalogue, telling comments from requests, and printing the plan. Tests replay the printed plan and compare the times.
-- That the search finds good routes, and how quickly. Its parts are compared with plain versions, and on 7 files its answer is compared with every possible order.
-- That planning finishes without a panic. Indexes and sums that aren't proved safe are checked at run time.
+- How long planning takes. The proof counts tries and not seconds, and puts no limit on the greedy route's work. Scripts time a thousand files on the made-up tape and on six awkward ones, and time the whole tape.
+- That the search finds good routes, with minutes of winding and not hours. Its parts are compared with plain versions, and on 7 files its answer is compared with every possible order.
+- That the plan is the same on every machine, by one plan's checksum, and that ties in address order keep their request order.
+- That the command opens the files that it's given and exits with 0 if they're good, and the wording, line number and exit code of a refusal.
+- The spacing of the comparison's columns.
+- What `catalogue` makes up and prints, and which files `sample` picks.
