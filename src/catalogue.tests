@@ -31,6 +31,13 @@ test "a list whose lines end with CR alone is refused" {
   }
 }
 
+// `sort -z` ends lines with NUL, a mainframe's text with U+0085, and some editors with U+2028.
+test "a list whose lines end in some other way is refused" {
+  end = each("\u{0}", "\u{85}", "\u{2028}")
+  list = each("# wanted{end}core a{end}", "core a\t1{end}#12.tif\t2{end}")
+  expect names_in(list) fails BadLine { number: 1, .. }
+}
+
 fn problem_with(line: Str) -> Problem? {
   _ = Catalogue.parse("first\t0\t1\n{line}") catch bad_line {
     expect bad_line.number == 2
