@@ -53,7 +53,7 @@ pub fn Catalogue.parse(text: Str) -> Catalogue {
 
   // It's refused just when it breaks a rule.
   claim succeeds
-    == (text.lines().all(line => not line.has('\r'))
+    == (text.lines().all(line => text_lines.is_one_line(line))
       and wanted.all(line => is_good_entry(line))
       and wanted.all_distinct(line => line.parts('\t')[0]))
 
@@ -96,7 +96,7 @@ pub fn Catalogue.look_up(self, list: Str) -> List<File> {
 
   // A list is only refused for a name that's unknown, or a line ending that could hide one.
   claim succeeds
-    == (list.lines().all(line => not line.has('\r'))
+    == (list.lines().all(line => text_lines.is_one_line(line))
       and names_listed(list.lines()).all(name => @by_name.has(name)))
 
   var files = List<File>()
@@ -125,7 +125,8 @@ pub fn list_text(files: [File]) -> Text {
 
 // The lines ask for just these files, in this order.
 pub spec fn is_list_of(lines: [Str], files: [File]) -> Bool {
-  lines.all(line => not line.has('\r')) and names_listed(lines) == files.map(file => file.name)
+  lines.all(line => text_lines.is_one_line(line))
+    and names_listed(lines) == files.map(file => file.name)
 }
 
 pub spec fn can_all_be_listed(files: [File]) -> Bool {
