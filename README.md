@@ -59,7 +59,7 @@ All 104,135 files of the made-up tape take about 5 seconds. Beyond that the time
 **The input** (src/catalogue.stet):
 - Each line of a catalogue, other than blanks and comments, gives one file with the name, address and size that it says. There are no other files.
 - Each request in a list leads to the catalogue's file of that name.
-- The text of a catalogue is refused just when it breaks a rule above or in NOTES.md, and that of a list just when it has an unknown name or a stray CR.
+- The text of a catalogue is refused just when it breaks a rule above or in NOTES.md, and that of a list just when it has an unknown name or a line ending other than LF or CR LF.
 
 **The tape** (src/tape.stet, src/cost.stet). The prediction and the drive share the layout and the timings, so these are held to "The tape and the drive" above, with its figures written out again: where each file starts and ends, and what each hop and each read costs.
 

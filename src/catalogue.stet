@@ -27,7 +27,7 @@ pub proof fn a_list_reads_back(known: Catalogue, files: [File], list: Str) {
 }
 
 pub table Problem | message: Str {
-  lone_return     | "a line has to end with LF or CR LF, and not with CR alone"
+  stray_line_end  | "a line has to end with LF or CR LF, and not with CR alone, NUL or the like"
   bad_columns     | "expected a name, an address and a size, with tabs between"
   bad_name        | "a name can't be blank or have control characters"
   marked_name     | "a name can't begin with a byte-order mark"
@@ -70,7 +70,7 @@ pub fn Catalogue.parse(text: Str) -> Catalogue {
         and is_good_entry(done[at])
     }
 
-    if line.has('\r') { fail BadLine { number: index + 1, problem: :lone_return } }
+    if has_line_end(line) { fail BadLine { number: index + 1, problem: :stray_line_end } }
     if is_blank_or_comment(line) { continue }
     file = parse_file(line) catch problem { fail BadLine { number: index + 1, problem } }
     if by_name.has(file.name) { fail BadLine { number: index + 1, problem: :repeated_name } }
@@ -101,7 +101,7 @@ pub fn Catalogue.look_up(self, list: Str) -> List<File> {
 
   var files = List<File>()
   for index, line in list.lines() {
-    if line.has('\r') { fail BadLine { number: index + 1, problem: :lone_return } }
+    if has_line_end(line) { fail BadLine { number: index + 1, problem: :stray_line_end } }
     if is_blank_or_comment(line) { continue }
     (name, _) = line.cut('\t')
     file = @by_name.get(name) else fail BadLine { number: index + 1, problem: :unknown_file }
@@ -166,6 +166,16 @@ pub proof fn comments_leave_a_list(lines: [Str], first: Int, files: [File]) {
   below = lines[first + files.size..]
   prove entries(above) == [] and entries(below) == []
   prove entries(requests) == requests
+}
+
+// Text whose lines end in another way looks like one long line, most of which could be skipped.
+fn has_line_end(line: Str) -> Bool {
+  claim result == not text_lines.is_one_line(line)
+
+  line.bytes.any(byte => byte is 0x00 | 0x0a..=0x0d | 0x1c..=0x1e)
+    or line.contains("\u{85}")
+    or line.contains("\u{2028}")
+    or line.contains("\u{2029}")
 }
 
 // A comment needs the space, so that a file such as #12.tif isn't taken for one.

@@ -27,15 +27,23 @@ test "a name has to match exactly" {
 test "a list whose lines end with CR alone is refused" {
   expect names_in(each("# wanted\rcore a\r", "core a\t1\r#12.tif\t2\r")) fails BadLine {
     number: 1,
-    problem: :lone_return,
+    problem: :stray_line_end,
   }
 }
 
 // `sort -z` ends lines with NUL, a mainframe's text with U+0085, and some editors with U+2028.
+const other_line_ends = "\u{0}\u{b}\u{c}\u{1c}\u{1d}\u{1e}\u{85}\u{2028}\u{2029}"
+
 test "a list whose lines end in some other way is refused" {
-  end = each("\u{0}", "\u{85}", "\u{2028}")
+  end = each(other_line_ends.char_list())
   list = each("# wanted{end}core a{end}", "core a\t1{end}#12.tif\t2{end}")
-  expect names_in(list) fails BadLine { number: 1, .. }
+  expect names_in(list) fails BadLine { number: 1, problem: :stray_line_end }
+}
+
+// Å and … share bytes with U+0085 and U+2028, and U+200F marks text that runs from right to left.
+test "comments and further columns can have any other text" {
+  note = each("Å…", "\u{200f}", "\u{1b}[0m")
+  expect names_in("# {note}\ncore a\t{note}\n") == ["core a"]
 }
 
 fn problem_with(line: Str) -> Problem? {
@@ -54,7 +62,8 @@ test "a bad line in a catalogue is refused" {
   expect problem_with("a\t1\t{each("0", "1.5", "9223372036854775807")}") == :bad_size
   expect problem_with("a\t10399999\t2") == :past_the_end
   expect problem_with("first\t5\t1") == :repeated_name
-  expect problem_with(each("# more\ra\t1\t1", "a\t1\t1\rb\t2\t1")) == :lone_return
+  expect problem_with(each("# more\ra\t1\t1", "a\t1\t1\rb\t2\t1")) == :stray_line_end
+  expect problem_with("# more{each(other_line_ends.char_list())}a\t1\t1") == :stray_line_end
 }
 
 // At the top of a list the mark is dropped, so asking for this file would fetch the other.
