@@ -54,7 +54,7 @@ All 104,135 files of the made-up tape take about 5 seconds. Beyond that the time
 - Each file's line has its own wrap and offset, and the price of the hop to it.
 - Each row of the comparison has its own order's times. The total is exactly what the simulated drive takes to replay that order, and `replay` prints the drive's time.
 - The drive takes no longer on the plan than on address order, or on request order, with or without its repeats.
-- If a command exits with 0, it printed its whole answer and nothing else.
+- If a command exits with 0, it printed its whole answer and nothing else, or else the command line asked for help.
 
 **The input** (src/catalogue.stet):
 - Each line of a catalogue, other than blanks and comments, gives one file with the name, address and size that it says. There are no other files.
@@ -65,7 +65,7 @@ All 104,135 files of the made-up tape take about 5 seconds. Beyond that the time
 
 **Finishing.**
 - The command never panics, on any input. It can still run out of memory.
-- Planning and replaying always end.
+- Parsing the input, planning, wording the plan and replaying always end.
 - Relocating and annealing make at most 10 million tries, and 16,000 more for each file and for the load point. That's about 26 million for a thousand files, which usually take 10 million.
 
 The proofs take Stet's own libraries at their word, as on what a line, a number or a control character is.

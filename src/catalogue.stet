@@ -42,6 +42,7 @@ pub data BadLine { number: Int, problem: Problem }
 
 pub fn Catalogue.parse(text: Str) -> Catalogue {
   proved require text.size <= tape.most_files
+  claim terminates
 
   // Each line gives one file, with the name, address and size that it says, and there are no
   // others.
@@ -88,6 +89,8 @@ pub fn Catalogue.files(self) -> List<File> {
 
 // Returns the file that each line of a list names, in the list's order.
 pub fn Catalogue.look_up(self, list: Str) -> List<File> {
+  claim terminates
+
   // No request is skipped or taken for another.
   claim if succeeds { result.map(file => file.name) == names_listed(list.lines()) }
   claim if succeeds {

@@ -12,6 +12,7 @@ import ./made_up
 import ./plan { Plan }
 import ./report
 import ./tape { File }
+import ./tour { Tour }
 
 // Orders the reads of a tape recall so that the drive spends little time winding.
 type Command =
@@ -35,13 +36,15 @@ Command is cli.Cli
 type BadInput { message: Text }
 
 fn main() -> u8 {
-  // Success means that the command was run, and that just its answer was printed.
+  // Success means that the command was run, and that just its answer was printed, or else that the
+  // library answered a request for help.
   claim before run(ran) {
     any cli.read<Command>(_, _, _, _, _) returned asked { identical(ran, asked) }
   }
 
   claim if result == 0 {
-    cli.read<Command> failed _ or any run(_) returned output { io.printed() == output }
+    (cli.read<Command> failed _ and cli.report returned 0)
+      or any run(_) returned output { io.printed() == output }
   }
 
   command = cli.read<Command>("tape-recall") catch e { return cli.report(e) }
@@ -90,6 +93,8 @@ fn run(command: Command) -> Text {
 
 fn plan_output(known: Catalogue, requested: [File]) -> Text {
   proved require requested.size <= tape.most_files and every file in requested { known.has(file) }
+  claim terminates
+  claim Tour.best_join.calls.size <= 10_000_000 + 16_000 * (requested.size + 1)
 
   // The spec's rules hold of the text itself, when it's read back as `replay` would read it.
   claim known.look_up(result) returns order

@@ -4,6 +4,7 @@ import ./drive
 import ./greedy
 import ./improve
 import ./tape { File, Spot }
+import ./tour { Tour }
 
 // An order of reads, and the time that it's predicted to take.
 pub type Route { pub readonly order: List<File>, pub readonly ms: Int }
@@ -26,6 +27,9 @@ pub fn Plan.new(requested: [File]) -> Plan {
   proved require requested.size <= tape.most_files
   claim never panics
   claim terminates
+
+  // The search's limit on tries holds for the whole plan.
+  claim Tour.best_join.calls.size <= 10_000_000 + 16_000 * (requested.size + 1)
 
   // Every requested file is read exactly once, and nothing else is read.
   claim every file in requested { result.chosen.order.count_of(file) == 1 }
