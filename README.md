@@ -26,7 +26,7 @@ Planning takes about two seconds. The plan has a line for each read, with where 
 ## Your own files
 A **catalogue** has a line for each file: its name, its address and its size in blocks, with tabs between. A **list** has a name on each line, and `-` reads one from standard input. In a list, anything after a tab is ignored, so a plan is a list too. Both skip blank lines, and lines that begin with `#` and a space.
 
-`catalogue` and `sample` take `--seed N`, and `sample` takes `--count N`. The exit code is 1 for input that's wrong, 2 for a bad command line or an unreadable file, and 3 if the output couldn't be written.
+`catalogue` and `sample` take `--seed N`, and `sample` takes `--count N`. The exit code is 1 for input that's wrong, 2 for a bad command line or an unreadable file, and 3 if the answer couldn't be written. If a pipe's reader goes away, as `head` does, it's 141.
 
 ## The tape and the drive
 The tape has 208 wraps in 4 bands, and a wrap holds 50,000 blocks of 1 MB. Even wraps run away from the load point, and odd ones back. The figures are in src/tape.stet.
@@ -46,7 +46,7 @@ A file that's read in the direction the tape is moving needs no reversal if it's
 3. It relocates runs of up to 8 reads, never reversing them, until none that it tries saves time, for at most 1,000 passes (src/tour.stet).
 4. It anneals, accepting small losses for up to 10 million tries, and keeps the result if it's faster (src/improve.stet).
 
-All 104,135 files of the made-up tape take about 5 seconds. Beyond that the time grows with the square of the count, and 300,000 took half a minute.
+All 104,135 files of the made-up tape take about 5 seconds. Beyond that the time grows with the square of the count, and 400,000 took 45 seconds. That sets in sooner if files overlap: 80,000 at one address took 36 seconds.
 
 ## What's proved
 **The plan, as it's printed.** For any catalogue and list that are accepted (`plan_output` in src/main.stet):
