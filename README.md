@@ -24,7 +24,7 @@ Planning takes about two seconds. The plan has a line for each read, with where 
 "Winding" is all the time between reads, including wrap changes, reversals and the final rewind.
 
 ## Your own files
-A **catalogue** has a line for each file: its name, its address and its size in blocks, with tabs between. A **list** has a name on each line, and `-` reads one from standard input. In a list, anything after a tab is ignored, so a plan is a list too. Both skip blank lines, and lines that begin with `#` and a space.
+A **catalogue** has a line for each file: its name, its address and its size in blocks, with tabs between. A **list** has a name on each line, and `-` reads one from standard input. In a list, anything after a tab is ignored, so a plan is a list too. Both skip blank lines, and lines that begin with `#` and a space, so no file can have a name that begins that way.
 
 `catalogue` and `sample` take `--seed N`, and `sample` takes `--count N`. The exit code is 1 for input that's wrong, 2 for a bad command line or an unreadable file, and 3 if the answer couldn't be written. If a pipe's reader goes away, as `head` does, it's 141.
 
