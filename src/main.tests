@@ -139,6 +139,44 @@ test "bad input is refused, and nothing is printed" with scenarios {
   })
 }
 
+// Two of these names are also numbers in the columns of the catalogue and of its plans.
+const scans = "a.tif\t100\t10\nb.tif\t500\t10\nc.tif\t900\t5\n0\t2000\t1\n500\t3000\t1\n"
+
+test "a list with several names on a line is refused" with scenarios {
+  with_tool(() => {
+    write_file("tape", scans)
+    command = each("plan", "replay")
+    reason = "another file is named after a tab, and each name needs its own line"
+    expect run_command("{command} tape -", input: "a.tif\tb.tif\tc.tif\n")
+      == refusal(1, "standard input, line 1: {reason}")
+
+    write_file("wanted", "# wanted\r\nc.tif\r\na.tif\tfor the paper\t\tc.tif\r\n")
+    expect run_command("{command} tape wanted") == refusal(1, "wanted, line 3: {reason}")
+  })
+}
+
+test "comments, numbers and other columns aren't taken for names" with scenarios {
+  with_tool(() => {
+    write_file("tape", scans)
+    list = "b.tif\tb.tif\n# a.tif\tc.tif\na.tif\tnewer than c.tif\tC.TIF\t\n"
+    expected = """
+      # name\twrap\toffset\thop_ms
+      a.tif\t0\t100\t200
+      b.tif\t0\t500\t780
+
+      # 2 files            winding      reading        total
+      # this plan      0:00:07.000  0:00:00.060  0:00:07.060
+      # address order  0:00:07.000  0:00:00.060  0:00:07.060
+      # request order  0:00:12.040  0:00:00.060  0:00:12.100
+
+      """
+    expect run_command("plan tape -", input: list) == CommandResult { stdout: expected }
+    expect run_command("replay tape -", input: expected)
+      == CommandResult { stdout: "0:00:07.060\n" }
+    expect run_command("replay tape tape") == CommandResult { stdout: "0:00:17.031\n" }
+  })
+}
+
 test "a reader that goes away ends the tool with 141" with scenarios {
   with_tool(() => {
     process = start_command("replay tape wanted")
