@@ -97,6 +97,15 @@ pub fn Catalogue.look_up(self, list: Str) -> List<File> {
     every file in result { @has(file) }
   }
 
+  // Whichever column a file's name stands in, that file is fetched, unless the name is a number.
+  claim if succeeds {
+    every line in entries(list.lines()) {
+      every name, file in @by_name {
+        if line.parts('\t').has(name) and not is_number(name) { result.has(file) }
+      }
+    }
+  }
+
   // A list is only refused for a name that's unknown, or a line ending that could hide one.
   claim succeeds
     == (list.lines().all(line => text_lines.is_one_line(line))
@@ -218,6 +227,10 @@ spec fn is_skipped(line: [u8]) -> Bool {
 spec fn entries(lines: [Str]) -> [Str] { lines.filter(line => not is_skipped(line)) }
 
 spec fn names_listed(lines: [Str]) -> [Str] { entries(lines).map(line => line.cut('\t').0) }
+
+spec fn is_number(column: [u8]) -> Bool {
+  every byte in column { '0' <= byte <= '9' }
+}
 
 spec fn describes(line: [u8], file: File) -> Bool {
   columns = line.parts('\t')
