@@ -2,7 +2,6 @@
 
 ## Open questions
 - **Is the route good enough for files in clusters?** The search tries just the 8 cheapest hops from each file, and moves at most 8 reads, so it seldom reorders whole clusters. Fifty clusters of twenty small files wind for about 20 minutes where 5 or 6 would do, and scattered files are within 2% of the best. The spec allows that. The alternative is a search that also moves clusters, which would change the plans.
-- **Should a list with several names on a line be refused?** If tabs part them, only the first is requested, with no message. The alternative is to allow only the columns of a plan or a catalogue.
 
 ## Rules that must always hold
 1. Every file that I ask for is in the plan exactly once, and no other file is.
@@ -18,6 +17,7 @@
 - "Minutes and not hours" is owed for scans picked at random. Some other lists need hours in any order.
 - Very long lists are accepted, and may be slow.
 - A line that begins with `#` and a space is always a comment, even if it was meant as a file's name.
+- A line with another file's name after a tab is refused as a shared line, even if that file also has a line of its own, or the first column is no file's name.
 - `replay` reads a list exactly as it's written, so a file that's listed twice is read twice.
 - Names have to match exactly, including case and spaces. Input has to be UTF-8.
 - Lines end with LF or CR LF. A catalogue or a list with any other line ending, even in a comment, is refused. Those are CR alone, NUL, VT, FF, U+001C to U+001E, U+0085, U+2028 and U+2029.

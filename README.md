@@ -24,7 +24,9 @@ Planning takes about two seconds. The plan has a line for each read, with where 
 "Winding" is all the time between reads, including wrap changes, reversals and the final rewind.
 
 ## Your own files
-A **catalogue** has a line for each file: its name, its address and its size in blocks, with tabs between. A **list** has a name on each line, and `-` reads one from standard input. In a list, anything after a tab is ignored, so a plan is a list too. Both skip blank lines, and lines that begin with `#` and a space, so no file can have a name that begins that way.
+A **catalogue** has a line for each file: its name, its address and its size in blocks, with tabs between. A **list** has a name on each line, and `-` reads one from standard input. Both skip blank lines, and lines that begin with `#` and a space, so no file can have a name that begins that way.
+
+Each name in a list needs its own line: a list is refused if any column after a line's first is exactly the name of another file. Other columns are ignored. A column of nothing but the digits 0 to 9 never counts as a name there, so that a plan or a catalogue is a list too. So if a file's name is all digits and you put it after a tab, it's left out with no message.
 
 `catalogue` and `sample` take `--seed N`, and `sample` takes `--count N`. The exit code is 1 for input that's wrong, 2 for a bad command line or an unreadable file, and 3 if the answer couldn't be written. If a pipe's reader goes away, as `head` does, it's 141.
 
@@ -59,7 +61,8 @@ All 104,135 files of the made-up tape take about 5 seconds. Beyond that the time
 **The input** (src/catalogue.stet):
 - Each line of a catalogue, other than blanks and comments, gives one file with the name, address and size that it says. There are no other files.
 - Each request in a list leads to the catalogue's file of that name.
-- The text of a catalogue is refused just when it breaks a rule above or in NOTES.md, and that of a list just when it has an unknown name or a line ending other than LF or CR LF.
+- If a list is accepted, every file whose name fills any column, outside a comment, is among those requested, unless the name is all digits.
+- The text of a catalogue is refused just when it breaks a rule above or in NOTES.md, and that of a list just when it has an unknown name, another file's name after a tab, or a line ending other than LF or CR LF.
 
 **The tape** (src/tape.stet, src/cost.stet). The prediction and the drive share the layout and the timings, so these are held to "The tape and the drive" above, with its figures written out again: where each file starts and ends, and what each hop and each read costs.
 

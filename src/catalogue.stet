@@ -1,7 +1,8 @@
 // Which files are on the tape, and the two kinds of text that name them.
 //
 // A catalogue has a line for each file: its name, address and size in blocks, with tabs between. A
-// list has a name on each line, and anything after a tab is ignored, so a plan is a list too.
+// list has a name on each line. Further columns are ignored, so a plan is a list too, but they may
+// not name another file.
 import ./lines as text_lines
 import ./tape { Address, BlockCount, File }
 
@@ -35,6 +36,7 @@ pub table Problem | message: Str {
   bad_size        | "the size isn't a number of blocks that a tape can hold"
   past_the_end    | "the file runs past the end of the tape"
   repeated_name   | "an earlier file has the same name"
+  shared_line     | "another file is named after a tab, and each name needs its own line"
   unknown_file    | "the catalogue has no file of this name"
 }
 
@@ -106,21 +108,33 @@ pub fn Catalogue.look_up(self, list: Str) -> List<File> {
     }
   }
 
-  // A list is only refused for a name that's unknown, or a line ending that could hide one.
+  // A list is only refused for a name that's unknown, or a line that could hide one.
   claim succeeds
     == (list.lines().all(line => text_lines.is_one_line(line))
+      and entries(list.lines()).all(line => not @is_shared(line))
       and names_listed(list.lines()).all(name => @by_name.has(name)))
 
   var files = List<File>()
   for index, line in list.lines() {
     if has_line_end(line) { fail BadLine { number: index + 1, problem: :stray_line_end } }
     if is_blank_or_comment(line) { continue }
+    if @names_another_file(line) { fail BadLine { number: index + 1, problem: :shared_line } }
     (name, _) = line.cut('\t')
     file = @by_name.get(name) else fail BadLine { number: index + 1, problem: :unknown_file }
     files.push(file)
   }
 
   files
+}
+
+// A number never counts as a name here, since the columns of a plan or a catalogue could match one.
+fn Catalogue.names_another_file(self, line: Str) -> Bool {
+  claim result == @is_shared(line)
+
+  (first, _) = line.cut('\t')
+  line.split('\t')
+    .list()
+    .any(column => column != first and not is_all_digits(column) and @by_name.has(column))
 }
 
 pub fn catalogue_text(files: [File]) -> Text {
@@ -138,6 +152,7 @@ pub fn list_text(files: [File]) -> Text {
 // The lines ask for just these files, in this order.
 pub spec fn is_list_of(lines: [Str], files: [File]) -> Bool {
   lines.all(line => text_lines.is_one_line(line))
+    and entries(lines).all(line => has_one_name(line))
     and names_listed(lines) == files.map(file => file.name)
 }
 
@@ -154,12 +169,18 @@ pub spec fn can_be_listed(name: [u8]) -> Bool {
 }
 
 pub spec fn asks_for(line: [u8], file: File) -> Bool {
-  text_lines.is_one_line(line) and not is_skipped(line) and line.cut('\t').0 == file.name
+  text_lines.is_one_line(line)
+    and not is_skipped(line)
+    and line.cut('\t').0 == file.name
+    and has_one_name(line)
 }
 
-pub proof fn more_columns_are_ignored(file: File, more: Str) {
+pub proof fn columns_of_numbers_are_ignored(file: File, more: Str) {
   require can_be_listed(file.name), text_lines.is_one_line(more)
+  require every column in more.parts('\t') { is_number(column) }
   claim asks_for(file.name.bytes + ['\t'] + more, file)
+
+  parts_join(file.name, '\t', more)
 }
 
 // Lines that ask for the files are still a list of them with comments above and below.
@@ -197,6 +218,12 @@ fn is_blank_or_comment(line: Str) -> Bool {
   line.is_blank() or line.starts_with("# ")
 }
 
+fn is_all_digits(column: Str) -> Bool {
+  claim result == is_number(column)
+
+  column.bytes.all(byte => byte.is_digit())
+}
+
 fn parse_file(line: Str) -> File {
   claim succeeds == is_good_entry(line)
   claim if succeeds { describes(line, result) }
@@ -227,6 +254,18 @@ spec fn is_skipped(line: [u8]) -> Bool {
 spec fn entries(lines: [Str]) -> [Str] { lines.filter(line => not is_skipped(line)) }
 
 spec fn names_listed(lines: [Str]) -> [Str] { entries(lines).map(line => line.cut('\t').0) }
+
+// Some column is the name of a file, and not the one that the line begins with.
+spec fn Catalogue.is_shared(self, line: [u8]) -> Bool {
+  any name, _ in @by_name {
+    line.parts('\t').has(name) and name != line.cut('\t').0 and not is_number(name)
+  }
+}
+
+// No catalogue could make this a shared line.
+spec fn has_one_name(line: [u8]) -> Bool {
+  every column in line.parts('\t') { column == line.cut('\t').0 or is_number(column) }
+}
 
 spec fn is_number(column: [u8]) -> Bool {
   every byte in column { '0' <= byte <= '9' }

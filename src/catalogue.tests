@@ -19,8 +19,25 @@ test "a list can have comments, blank lines and more columns" {
 
 test "a name has to match exactly" {
   expect names_in(
-    "core a\n\n{each("core", "core a ", "Core a", "\tcore a", "#wanted")}"
+    "core a\n\n{each("core", "core a ", "Core a", "\tcore", "#wanted")}"
   ) fails BadLine { number: 3, problem: :unknown_file }
+}
+
+test "another file's name can't follow a tab, whatever the line begins with" {
+  line = "{each("core a", "core", "")}\t{each("", "\t", "note\t")}#12.tif{each("", "\t3")}"
+  expect names_in("core a\n\n{line}") fails BadLine { number: 3, problem: :shared_line }
+}
+
+test "a name of nothing but digits only counts in the first column" {
+  name = each("7", "007", "99999999999999999999999")
+  known = Catalogue.parse("a\t0\t1\n{name}\t1\t1")
+  expect known.look_up("a\t{name}\n{name}").map(file => file.address) == [0, 1]
+}
+
+test "a name that's some other kind of number counts in any column" {
+  name = each("+7", "-7", "7.0", "7 ", "٧")
+  known = Catalogue.parse("a\t0\t1\n{name}\t1\t1")
+  expect known.look_up("a\t{name}") fails BadLine { number: 1, problem: :shared_line }
 }
 
 // Taken for one long line, these would lose every request after a comment or a tab.

@@ -51,7 +51,7 @@ fn read_line(head: Spot, file: File) -> Text {
 
   start = file.start()
   details = "{start.wrap}\t{start.offset}\t{cost.hop_ms(head, start)}"
-  proof catalogue.more_columns_are_ignored(file, details)
+  proof catalogue.columns_of_numbers_are_ignored(file, details)
   proof parts_join(file.name, '\t', details)
   "{file.name}\t{details}"
 }
