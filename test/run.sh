@@ -11,12 +11,15 @@ echo z | "$PROGRAM" replay tape - > out 2> err || code=$?
 [ ! -s out ]
 grep -q 'no file of this name' err
 
-# A plan that couldn't be saved mustn't look like a success.
+# Whatever the answer, there's one exit code for when it couldn't be saved.
 if [ -w /dev/full ]; then
-  code=0
-  "$PROGRAM" plan tape tape > /dev/full 2> err || code=$?
-  [ "$code" = 3 ]
-  grep -q 'the output is incomplete' err
+  for command in 'plan tape tape' 'replay tape tape' 'sample tape --count 1' catalogue \
+    --help -h help 'plan --help'; do
+    code=0
+    "$PROGRAM" $command > /dev/full 2> err || code=$?
+    [ "$code" = 3 ]
+    grep -q 'the output is incomplete' err
+  done
 fi
 
 "$PROGRAM" catalogue > tape
