@@ -4,6 +4,7 @@ must not panic
 import cli
 import io
 import system
+import tasks
 import ./catalogue { BadLine, Catalogue }
 import ./clock
 import ./cost
@@ -46,6 +47,13 @@ fn main() -> u8 {
     (cli.read<Command> failed _ and cli.report returned 0)
       or any run(_) returned output { io.printed() == output }
   }
+
+  // Whatever the answer is, success means that it was seen to be written, and 3 that it wasn't.
+  claim (result == 0) == (io.with_stdout returned _)
+  claim (result == 3) == (io.with_stdout failed _)
+
+  // Nothing ends the program early, with an exit code of its own.
+  claim tasks.Exit.quit never called
 
   command = cli.read<Command>("tape-recall") catch e { return cli.report(e) }
   output = run(command) catch e {
