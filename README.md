@@ -28,7 +28,7 @@ A **catalogue** has a line for each file: its name, its address and its size in 
 
 Each name in a list needs its own line: a list is refused if any column after a line's first is exactly the name of another file. Other columns are ignored. A column of nothing but the digits 0 to 9 never counts as a name there, so that a plan or a catalogue is a list too. So if a file's name is all digits and you put it after a tab, it's left out with no message.
 
-`catalogue` and `sample` take `--seed N`, and `sample` takes `--count N`. The exit code is 1 for input that's wrong, 2 for a bad command line or an unreadable file, and 3 if the answer couldn't be written. If a pipe's reader goes away, as `head` does, it's 141.
+`catalogue` and `sample` take `--seed N`, and `sample` takes `--count N`. The exit code is 1 for input that's wrong, 2 for a bad command line or an unreadable file, and 3 if the answer or the help couldn't be written. If a pipe's reader goes away, as `head` does, it's 141.
 
 ## The tape and the drive
 The tape has 208 wraps in 4 bands, and a wrap holds 50,000 blocks of 1 MB. Even wraps run away from the load point, and odd ones back. The figures are in src/tape.stet.
@@ -56,7 +56,7 @@ All 104,135 files of the made-up tape take about 5 seconds. Beyond that the time
 - Each file's line has its own wrap and offset, and the price of the hop to it.
 - Each row of the comparison has its own order's times. The total is exactly what the simulated drive takes to replay that order, and `replay` prints the drive's time.
 - The drive takes no longer on the plan than on address order, or on request order, with or without its repeats.
-- If a command exits with 0, it printed its whole answer and nothing else, or else the command line asked for help.
+- If a command exits with 0, it printed its whole answer and nothing else. It exits with 3 just when the library reports that a write failed. Both go for help too.
 
 **The input** (src/catalogue.stet):
 - Each line of a catalogue, other than blanks and comments, gives one file with the name, address and size that it says. There are no other files.

@@ -9,6 +9,7 @@ import ./catalogue { BadLine, Catalogue }
 import ./clock
 import ./cost
 import ./drive
+import ./lines
 import ./made_up
 import ./plan { Plan }
 import ./report
@@ -38,14 +39,15 @@ type BadInput { message: Text }
 
 fn main() -> u8 {
   // Success means that the command was run, and that just its answer was printed, or else that the
-  // library answered a request for help.
+  // command line asked for help, and just that was printed.
   claim before run(ran) {
     any cli.read<Command>(_, _, _, _, _) returned asked { identical(ran, asked) }
   }
 
   claim if result == 0 {
-    (cli.read<Command> failed _ and cli.report returned 0)
-      or any run(_) returned output { io.printed() == output }
+    (any cli.read<Command>(_, _, _, _, _) failed stop {
+      stop.reason is :help and io.printed() == help_text(stop)
+    }) or any run(_) returned output { io.printed() == output }
   }
 
   // Whatever the answer is, success means that it was seen to be written, and 3 that it wasn't.
@@ -55,7 +57,10 @@ fn main() -> u8 {
   // Nothing ends the program early, with an exit code of its own.
   claim tasks.Exit.quit never called
 
-  command = cli.read<Command>("tape-recall") catch e { return cli.report(e) }
+  command = cli.read<Command>("tape-recall", prints_help: false) catch e {
+    return if e.reason is :help { print_answer(help_text(e)) } else { cli.report(e) }
+  }
+
   output = run(command) catch e {
     return match e {
       BadInput(bad) => report_error(1, bad.message)
@@ -63,6 +68,15 @@ fn main() -> u8 {
     }
   }
 
+  print_answer(output)
+}
+
+fn help_text(request: cli.Error) -> Text {
+  lines.text_of(request.help.map(line => line.unquoted()))
+}
+
+// Returns the exit code.
+fn print_answer(output: Str) -> u8 {
   io.with_stdout(add => add(output)) catch e {
     return report_error(3, "the output is incomplete: {e.text()}")
   }

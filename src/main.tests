@@ -177,6 +177,18 @@ test "comments, numbers and other columns aren't taken for names" with scenarios
   })
 }
 
+test "help is printed like any other answer" with scenarios {
+  with_tool(() => {
+    expected = """
+      usage: tape-recall plan CATALOGUE LIST
+      order the listed files, and predict the time
+        -h, --help
+
+      """
+    expect run_command("plan --help") == CommandResult { stdout: expected }
+  })
+}
+
 test "a reader that goes away ends the tool with 141" with scenarios {
   with_tool(() => {
     process = start_command("replay tape wanted")
