@@ -42,3 +42,30 @@ test "in address order, files at the same address keep their request order" {
   expect Plan.new([long, short, first]).by_address.order == [first, long, short]
   expect Plan.new([short, long, first]).by_address.order == [first, short, long]
 }
+
+fn winding_ms(order: [File]) -> Int { drive.replay(order) - order.sum(file => cost.read_ms(file)) }
+
+// From each of the addresses, `count` files of 10 blocks begin `step` blocks apart.
+fn stretches_at(addresses: [Int], count: Size, step: Int) -> List<File> {
+  addresses.flat_map(address => List.filled_by(count, at => file_at(address + at * step, 10)))
+}
+
+test "four stretches of files that touch are read in the best order" {
+  order = Plan.new(stretches_at([280_000, 307_000, 369_000, 195_000], 10, 10)).chosen.order
+  expect winding_ms(order) == 130_700
+  expect order == stretches_at([307_000, 369_000, 280_000, 195_000], 10, 10)
+}
+
+test "four stretches of files with gaps are read in the best order" {
+  order = Plan.new(stretches_at([379_000, 289_000, 176_000, 207_000], 9, 20)).chosen.order
+  expect winding_ms(order) == 102_780
+  expect order == stretches_at([207_000, 176_000, 379_000, 289_000], 9, 20)
+}
+
+test "a stretch is split where that saves time" {
+  (first, second) = (file_at(130_000, 20_000), file_at(150_000, 20_000))
+  (b, c) = (file_at(451_000, 100), file_at(429_000, 500))
+  order = Plan.new([first, second, b, c]).chosen.order
+  expect winding_ms(order) == 135_700
+  expect order == [c, first, b, second]
+}
