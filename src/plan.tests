@@ -1,3 +1,4 @@
+import random
 import ./fixtures { Crowded, file_at }
 
 // The spec's three rules, judged by the drive and not by the planner's own figures.
@@ -68,4 +69,55 @@ test "a stretch is split where that saves time" {
   order = Plan.new([first, second, b, c]).chosen.order
   expect winding_ms(order) == 135_700
   expect order == [c, first, b, second]
+}
+
+// A stretch's files have up to `most_blocks`, with gaps of up to `widest_gap` between them.
+table Layout | most_blocks: Int | widest_gap: Int {
+  scans      | 180              | 0
+  small      | 5                | 5
+  large      | 1500             | 0
+}
+
+// Each stretch is somewhere in its own part of the tape, and at least half of its files are wanted.
+fn drawn_stretches(layouts: [Layout], edit rng: random.Rng) -> List<List<File>> {
+  room = tape.capacity / layouts.size
+  var stretches = List<List<File>>()
+  for part, layout in layouts {
+    var wanted = List<File>(), address = part * room + rng.below(room / 2)
+    for passed in 0..rng.between(5, 25) {
+      blocks = rng.between(1, layout.most_blocks)
+      if 2 * wanted.size <= passed or rng.below(4) > 0 { wanted.push(file_at(address, blocks)) }
+      address += blocks + rng.between(0, layout.widest_gap)
+    }
+
+    stretches.push(wanted)
+  }
+
+  stretches
+}
+
+// Plans each stretch as if it were one file, and then reads each through.
+fn read_through(stretches: [List<File>]) -> List<File> {
+  var by_span = Map<File, List<File>>()
+  for stretch in stretches {
+    (first, last) = (stretch[0], stretch[stretch.size - 1])
+    by_span[file_at(first.address, last.address + last.blocks - first.address)] = stretch
+  }
+
+  Plan.new(by_span.keys()).chosen.order
+    .flat_map(span => by_span.get(span) else panic("no such span"))
+}
+
+type Layouts = List<Layout> where 4 <= it.size <= 8
+
+test "stretches wind for at most 10% more than if each were one file" (
+  layouts: Layouts,
+  seed: u32,
+) {
+  var rng = random.new(seed)
+  stretches = drawn_stretches(layouts, edit rng)
+  var requested = stretches.flat_map(stretch => stretch)
+  rng.shuffle(edit requested)
+  expect 10 * winding_ms(Plan.new(requested).chosen.order)
+    <= 11 * winding_ms(read_through(stretches))
 }

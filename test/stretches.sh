@@ -31,3 +31,59 @@ check_scans 25 40 4100 1 0:03:20.778
 check_scans 50 20 2000 1 0:05:36.194
 check_scans 10 100 10000 1 0:01:55.380
 check_scans 10 200 10000 2 0:05:34.724
+
+# Draws up to a thousand wanted files, in stretches of $1 to $2 files, of which at least half are
+# wanted. They have up to $3 blocks, with gaps of up to $4. It writes them to `tape`, each stretch as
+# one file to `spans`, and their names in no order to `wanted`.
+draw() {
+  awk -v state="$seed" -v fewest="$1" -v most="$2" -v largest="$3" -v widest="$4" '
+    # Unlike rand(), this is the same in every awk.
+    function between(low, high) {
+      state = state * 48271 % 2147483647
+      return low + state % (high - low + 1)
+    }
+    function is_free(address,  other) {
+      for (other in firsts) if ((address - firsts[other]) ^ 2 < longest ^ 2) return 0
+      return 1
+    }
+    BEGIN {
+      longest = most * (largest + widest)
+      for (stretch = 0; total + most <= 1000; stretch++) {
+        do address = between(0, 10400000 - longest); while (!is_free(address))
+        firsts[stretch] = address
+        size = between(fewest, most)
+        percent = between(0, 120)
+        count = 0
+        for (passed = 0; passed < size; passed++) {
+          blocks = between(1, largest)
+          if (2 * count <= passed || between(1, 100) <= percent) {
+            printf "s%d/%d\t%d\t%d\n", stretch, passed, address, blocks > "tape"
+            printf "%d\ts%d/%d\n", between(0, 2000000000), stretch, passed
+            end = address + blocks
+            count++
+          }
+          address += blocks + between(0, widest)
+        }
+        printf "s%d\t%d\t%d\n", stretch, firsts[stretch], end - firsts[stretch] > "spans"
+        total += count
+      }
+    }' | sort -n | cut -f 2 > wanted
+}
+
+# The measure is to plan the spans, and then read each stretch through in address order.
+check_drawn() {
+  seed=$((seed + 1))
+  echo "seed $seed: $*"
+  draw "$@"
+  "$PROGRAM" plan spans spans > span_plan
+  awk -F '[/\t]' 'NR == FNR { files[$1] = files[$1] $0 "\n"; next } { printf "%s", files[$1] }' \
+    tape span_plan > read_through
+  [ "$(wc -l < read_through)" -eq "$(wc -l < wanted)" ]
+  make_plan
+  check_winding $(($(ms "$("$PROGRAM" replay tape read_through)") - $(printed_ms 5)))
+}
+
+seed=0
+for files in '5 5' '180 0' '1500 0'; do
+  for sizes in '5 8' '10 40' '5 200'; do check_drawn $sizes $files; done
+done
