@@ -2,7 +2,7 @@
 import random
 import ./nearby { StartIndex }
 import ./tape { File }
-import ./tour { Tour }
+import ./tour { Tour, legs_of }
 
 // A good route seldom follows a read with anything but one of its few cheapest hops.
 const candidates_per_stop = 8
@@ -25,7 +25,7 @@ pub fn turns(files: [File]) -> List<Int> {
   // However the files lie, the effort has a limit. For a thousand files, it's 26 million tries.
   claim Tour.best_join.calls.size <= 10_000_000 + 16_000 * (files.size + 1)
 
-  var tour = Tour.new(files)
+  var tour = Tour.new(legs_of(files))
   candidates = candidates_of(tour)
   descend(edit tour, candidates)
 

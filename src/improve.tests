@@ -3,7 +3,7 @@ import ./fixtures { Crowded, in_turn, scattered }
 import ./greedy
 
 fn check_descent(files: [File]) {
-  var tour = Tour.new(files)
+  var tour = Tour.new(legs_of(files))
   candidates = candidates_of(tour)
   descend(edit tour, candidates)
   expect drive.replay(in_turn(files, tour.turns())) <= drive.replay(files)
@@ -31,7 +31,7 @@ test "it never returns a slower route" (files: List<File>, crowd: List<Crowded>)
 
 test "annealing finds savings that a descent misses" {
   files = scattered(200, 1)
-  var tour = Tour.new(files)
+  var tour = Tour.new(legs_of(files))
   descend(edit tour, candidates_of(tour))
   expect drive.replay(in_turn(files, turns(files))) < drive.replay(in_turn(files, tour.turns()))
 }

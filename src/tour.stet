@@ -1,11 +1,20 @@
 // A route as a ring of stops, in which a run of reads can be relocated in constant time.
 //
-// Stop i is file i, and the last stop is the load point. A run is never reversed: hops cost more
+// Stop i is leg i, and the last stop is the load point. A run is never reversed: hops cost more
 // one way than the other, so that would change the price of every hop inside it.
 import ./cost
 import ./tape { File, Spot }
 
 const longest_run = 8
+
+// Reads that stay together, such as one file's: where they begin, and where they leave the head.
+pub data Leg { start: Spot, end: Spot }
+
+pub fn legs_of(files: [File]) -> List<Leg> {
+  claim result.size == files.size
+
+  files.map(file => Leg { start: file.start(), end: file.end() })
+}
 
 // `next_ms` is the price of the hop to `next`.
 type Stop { start: Spot, end: Spot, previous: Size = 0, next: Size = 0, next_ms: Int = 0 }
@@ -18,23 +27,23 @@ pub type Tour { stops: List<Stop>, places: ProofOnly<List<Int>> }
 // Takes out the stops from `first` to `last`, and puts them back behind `after`.
 pub type Relocation { first: Size, last: Size, after: Size, pub readonly change_ms: Int }
 
-// The tour begins by reading the files in the order given.
-pub fn Tour.new(files: [File]) -> Tour {
-  claim result.stop_count() == files.size + 1
+// The tour begins by reading the legs in the order given.
+pub fn Tour.new(legs: [Leg]) -> Tour {
+  claim result.stop_count() == legs.size + 1
 
-  var stops = files.map(file => Stop { start: file.start(), end: file.end() })
+  var stops = legs.map(leg => Stop { start: leg.start, end: leg.end })
   stops.push(Stop { start: tape.load_point, end: tape.load_point })
-  for stop in 0..files.size + 1 {
+  for stop in 0..legs.size + 1 {
     invariant every done in 0..stop {
-      stops[done].next == (if done == files.size { 0 } else { done + 1 })
+      stops[done].next == (if done == legs.size { 0 } else { done + 1 })
         and stops[stops[done].next].previous == done
         and is_priced(stops[done], stops)
     }
 
-    link(edit stops, stop, if stop == files.size { 0 } else { stop + 1 })
+    link(edit stops, stop, if stop == legs.size { 0 } else { stop + 1 })
   }
 
-  Tour { stops, places: proof_only(range_list(0, files.size + 1)) }
+  Tour { stops, places: proof_only(range_list(0, legs.size + 1)) }
 }
 
 pub spec fn Tour.stop_count(self) -> Int { @stops.size }
@@ -60,15 +69,15 @@ pub fn Tour.winding_ms(self) -> Int {
   @stops.sum(stop => stop.next_ms)
 }
 
-// Returns each file's turn, where 0 is read first.
+// Returns each leg's turn, where 0 is read first.
 pub fn Tour.turns(self) -> List<Int> {
   claim never panics
   claim result.size == @stop_count() - 1
 
-  file_count = @stops.size - 1
-  var turn_of = List.filled(file_count, 0), stop = file_count
-  for turn in 0..file_count {
-    invariant 0 <= stop < @stops.size and distance(@places, file_count, stop) == turn
+  leg_count = @stops.size - 1
+  var turn_of = List.filled(leg_count, 0), stop = leg_count
+  for turn in 0..leg_count {
+    invariant 0 <= stop < @stops.size and distance(@places, leg_count, stop) == turn
 
     stop = @stops[stop].next
     turn_of[stop] = turn

@@ -3,7 +3,7 @@ import ./fixtures { Crowded, file_at, in_turn, scattered }
 
 test "a run is moved whole, and keeps its direction" {
   files = [0, 30, 40, 10, 20, 50].map(address => file_at(address, 10))
-  var tour = Tour.new(files)
+  var tour = Tour.new(legs_of(files))
   tour.relocate(tour.best_join(0, 3) else panic("3 doesn't follow 0 yet"))
   expect in_turn(files, tour.turns()).map(file => file.address) == [0, 10, 20, 30, 40, 50]
 }
@@ -34,7 +34,7 @@ fn plain_joins(ring: [Size], to_at: Size) -> List<List<Size>> {
 }
 
 fn check_joins(files: [File], joins: [(u8, u8)]) {
-  var tour = Tour.new(files)
+  var tour = Tour.new(legs_of(files))
   for (a, b) in joins {
     from = Int(a) % (files.size + 1)
     to = Int(b) % (files.size + 1)
