@@ -1,7 +1,7 @@
 # Notes
 
 ## Open questions
-- **Is the route good enough for files in clusters?** The search tries just the 8 cheapest hops from each file, and moves at most 8 reads, so it seldom reorders whole clusters. Fifty clusters of twenty small files wind for about 20 minutes where 5 or 6 would do, and scattered files are within 2% of the best. The spec allows that. The alternative is a search that also moves clusters, which would change the plans.
+None.
 
 ## Rules that must always hold
 1. Every file that I ask for is in the plan exactly once, and no other file is.
@@ -15,6 +15,8 @@
 - Times include the rewind: each runs from the load point back to the load point.
 - A plan reads a file that's requested twice just once. Request order is then the order of first mentions.
 - "Minutes and not hours" is owed for scans picked at random. Some other lists need hours in any order.
+- Up to a thousand files in stretches of 5 to 200 neighbours, with at least half of each stretch wanted, wind for at most 10% more than if each stretch were planned as one file and then read through in address order. That holds however the list is ordered, and a stretch may be split.
+- The default sample winds for at most 1% more than 0:27:11.004.
 - Very long lists are accepted, and may be slow.
 - A line that begins with `#` and a space is always a comment, even if it was meant as a file's name.
 - A line with another file's name after a tab is refused as a shared line, even if that file also has a line of its own, or the first column is no file's name.

@@ -44,9 +44,10 @@ A file that's read in the direction the tape is moving needs no reversal if it's
 
 ## How it plans
 1. It builds a greedy route, always hopping to the cheapest unread file (src/greedy.stet).
-2. It takes the fastest of that route, address order and request order (src/plan.stet).
-3. It relocates runs of up to 8 reads, never reversing them, until none that it tries saves time, for at most 1,000 passes (src/tour.stet).
-4. It anneals, accepting small losses for up to 10 million tries, and keeps the result if it's faster (src/improve.stet).
+2. It builds another route from address order, so that stretches of neighbouring files can move whole. It cuts the route at its dearest hops into at most 7 pieces, and reorders those as steps 4 and 5 do reads. Then it does the same with 15 pieces, 31, and so on up to 511 (src/pieces.stet).
+3. It takes the fastest of those two routes and request order (src/plan.stet).
+4. It relocates runs of up to 8 reads, never reversing them, until none that it tries saves time, for at most 200 passes (src/tour.stet).
+5. It anneals, accepting small losses for up to 10 million tries, and keeps the result if it's faster (src/improve.stet).
 
 All 104,135 files of the made-up tape take about 5 seconds. Beyond that the time grows with the square of the count, and 400,000 took 45 seconds. That sets in sooner if files overlap: 80,000 at one address took 36 seconds.
 
@@ -69,13 +70,14 @@ All 104,135 files of the made-up tape take about 5 seconds. Beyond that the time
 **Finishing.**
 - The command never panics, on any input. It can still run out of memory.
 - Parsing the input, planning, wording the plan and replaying always end.
-- Relocating and annealing make at most 10 million tries, and 16,000 more for each file and for the load point. That's about 26 million for a thousand files, which usually take 10 million.
+- Relocating and annealing make at most 10 million tries, and 16,000 more for each file and for the load point. That's about 26 million for a thousand files, which usually take 11 million.
 
 The proofs take Stet's own libraries at their word, as on what a line, a number or a control character is.
 
 ## What's only tested
 - How long planning takes. The proof counts tries and not seconds, and puts no limit on the greedy route's work. Scripts time a thousand files on the made-up tape and on six awkward ones, and time the whole tape.
 - That the search finds good routes, with minutes of winding and not hours. Its parts are compared with plain versions, and on 7 files its answer is compared with every possible order.
+- That stretches of neighbouring files wind for at most 10% more than if each were planned as one file. That's tried on four lists from the made-up tape, and on drawn lists of up to a thousand files.
 - That the plan is the same on every machine, by one plan's checksum, and that ties in address order keep their request order.
 - That the command opens the files that it's given and exits with 0 if they're good, and the wording, line number and exit code of a refusal.
 - The spacing of the comparison's columns.

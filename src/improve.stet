@@ -2,7 +2,7 @@
 import random
 import ./nearby { StartIndex }
 import ./tape { File }
-import ./tour { Tour, legs_of }
+import ./tour { Leg, Tour, legs_of }
 
 // A good route seldom follows a read with anything but one of its few cheapest hops.
 const candidates_per_stop = 8
@@ -12,8 +12,16 @@ const most_tries = 10_000_000
 const rounds_per_stop = 10
 const seed = 1
 
+// A route has few pieces, so they can be searched harder. It can take a large loss to get from one
+// order of them to a better one.
+const piece_rounds = 1000
+const piece_tolerance_hops = 3
+
 // The slowest descent that has been seen took 78 passes. Nothing else rules out a far slower one.
-const most_passes = 1000
+const most_passes = 200
+
+// In a round of annealing, each stop gets one try.
+type Rounds = Int where 0 <= it <= most_tries
 
 // Starts from the order given. Returns each file's new turn, where 0 is read first.
 pub fn turns(files: [File]) -> List<Int> {
@@ -22,15 +30,38 @@ pub fn turns(files: [File]) -> List<Int> {
   claim terminates
   claim result.size == files.size
 
-  // However the files lie, the effort has a limit. For a thousand files, it's 26 million tries.
-  claim Tour.best_join.calls.size <= 10_000_000 + 16_000 * (files.size + 1)
+  // However the files lie, the effort has a limit. For a thousand files, it's 13 million tries.
+  claim Tour.best_join.calls.size <= 10_000_000 + 3200 * (files.size + 1)
 
-  var tour = Tour.new(legs_of(files))
+  stop_count = files.size + 1
+  rounds = min(rounds_per_stop * stop_count, most_tries / stop_count)
+  search(legs_of(files), rounds, tolerance_hops: 1)
+}
+
+// The same for the pieces of a route, each of which is moved whole.
+pub fn piece_turns(pieces: [Leg]) -> List<Int> {
+  proved require pieces.size <= tape.most_files
+  claim never panics
+  claim terminates
+  claim result.size == pieces.size
+  claim Tour.best_join.calls.size <= 4200 * (pieces.size + 1)
+
+  search(pieces, piece_rounds, piece_tolerance_hops)
+}
+
+fn search(legs: [Leg], rounds: Rounds, tolerance_hops: u8) -> List<Int> {
+  proved require legs.size <= tape.most_files
+  claim never panics
+  claim result.size == legs.size
+  claim Tour.best_join.calls.size
+    <= (rounds + 2 * most_passes * candidates_per_stop) * (legs.size + 1)
+
+  var tour = Tour.new(legs)
   candidates = candidates_of(tour)
   descend(edit tour, candidates)
 
   var annealed = copy tour
-  anneal(edit annealed, candidates)
+  anneal(edit annealed, candidates, rounds, tolerance_hops)
   descend(edit annealed, candidates)
   if annealed.winding_ms() < tour.winding_ms() { annealed.turns() } else { tour.turns() }
 }
@@ -68,22 +99,21 @@ fn descend(edit tour: Tour, candidates: [List<Size>]) {
 }
 
 // Gets out of a dead end by also making relocations that lose a little time. The loss that's
-// tolerated begins at the price of an average hop, and shrinks to nothing.
-fn anneal(edit tour: Tour, candidates: [List<Size>]) {
+// tolerated begins at the price of `tolerance_hops` average hops, and shrinks to nothing.
+fn anneal(edit tour: Tour, candidates: [List<Size>], rounds: Rounds, tolerance_hops: u8) {
   proved require are_stops(candidates, tour.stop_count())
   proved require tour.stop_count() <= tape.most_files + 1
   claim never panics
   claim tour.stop_count() == old tour.stop_count()
-  claim Tour.best_join.calls.size <= most_tries
+  claim Tour.best_join.calls.size <= rounds * candidates.size
 
   stop_count = candidates.size
-  rounds = min(rounds_per_stop * stop_count, most_tries / stop_count)
-  average_hop_ms = tour.winding_ms() / stop_count
+  first_tolerance_ms = tour.winding_ms() / stop_count * tolerance_hops
   var rng = random.new(seed)
   for rounds_left in reverse 0..rounds {
     invariant Tour.best_join.calls.size == (rounds - rounds_left) * stop_count
 
-    tolerance_ms = average_hop_ms * rounds_left / rounds
+    tolerance_ms = first_tolerance_ms * rounds_left / rounds
     for from, followers in candidates {
       invariant Tour.best_join.calls.size == (rounds - rounds_left - 1) * stop_count + from
 

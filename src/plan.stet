@@ -3,8 +3,14 @@ import ./cost
 import ./drive
 import ./greedy
 import ./improve
+import ./pieces
 import ./tape { File, Spot }
 import ./tour { Tour }
+
+// A route is cut into pieces to make this many stops, counting the load point. The most is enough
+// for a thousand files in stretches of three.
+const fewest_piece_stops = 8
+const most_piece_stops = 512
 
 // An order of reads, and the time that it's predicted to take.
 pub type Route { pub readonly order: List<File>, pub readonly ms: Int }
@@ -52,7 +58,8 @@ pub fn Plan.new(requested: [File]) -> Plan {
   by_request = Route.new(first_mentions(requested))
   by_address = Route.new(by_request.order.sorted_by(file => file.address))
   nearest_first = by_request.rearranged(greedy.turns(by_request.order))
-  draft = faster(faster(by_request, by_address), nearest_first)
+  by_pieces = by_address.reordered_in_pieces()
+  draft = faster(faster(by_request, by_pieces), nearest_first)
   improved = draft.rearranged(improve.turns(draft.order))
   prove is_permutation(draft.order, by_request.order)
   chosen = faster(draft, improved)
@@ -61,7 +68,32 @@ pub fn Plan.new(requested: [File]) -> Plan {
   Plan { chosen, by_address, by_request }
 }
 
+// Settles the route's outline while it's in a few long pieces, and then in twice as many each time.
+fn Route.reordered_in_pieces(self) -> Route {
+  claim never panics
+  claim terminates
+  claim is_permutation(result.order, @order) and result.ms <= @ms
+
+  // The stops double, so all of the searches before the last have at most two for each file.
+  claim Tour.best_join.calls.size <= 3 * 4200 * (@order.size + 1)
+
+  var route = copy self, stops = fewest_piece_stops
+  loop {
+    invariant is_permutation(route.order, @order) and route.ms <= @ms
+    invariant fewest_piece_stops <= stops < 2 * most_piece_stops
+    invariant Tour.best_join.calls.size <= 4200 * min(stops, 2 * @order.size)
+
+    decreases 2 * most_piece_stops - stops
+
+    reordered = route.rearranged(pieces.turns(route.order, most_pieces: stops - 1))
+    route = faster(route, reordered)
+    if stops > @order.size or stops >= most_piece_stops { return route }
+    stops *= 2
+  }
+}
+
 // A search only says when each file's turn comes, so no slip in one can lose or repeat a file.
+// Files that share a turn keep their order.
 fn Route.rearranged(self, turn_of: [Int]) -> Route {
   require turn_of.size == @order.size
   claim is_permutation(result.order, @order)

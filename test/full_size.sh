@@ -31,8 +31,8 @@ check_plan() {
 # This takes about 2 seconds. The limits leave room for a slow or busy machine.
 check_plan 1000 15
 
-# A greedy route winds for 33 minutes, and a descent from it for nearly 29.
-[ "$(ms "$(printed 'this plan' 4)")" -lt $((28 * 60000)) ]
+# A greedy route winds for 33 minutes, and a descent from it for nearly 29. NOTES.md has the limit.
+[ "$(ms "$(printed 'this plan' 4)")" -le $(($(ms 0:27:11.004) * 101 / 100)) ]
 [ "$(ms "$(printed 'address order' 4)")" -gt $((4 * 3600000)) ]
 "$PROGRAM" plan tape wanted | cmp - plan
 
