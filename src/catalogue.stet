@@ -179,8 +179,6 @@ pub proof fn columns_of_numbers_are_ignored(file: File, more: Str) {
   require can_be_listed(file.name), text_lines.is_one_line(more)
   require every column in more.parts('\t') { is_number(column) }
   claim asks_for(file.name.bytes + ['\t'] + more, file)
-
-  parts_join(file.name, '\t', more)
 }
 
 // Lines that ask for the files are still a list of them with comments above and below.

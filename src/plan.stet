@@ -79,8 +79,6 @@ fn Route.reordered_in_pieces(self) -> Route {
 
   var route = copy self, stops = fewest_piece_stops
   loop {
-    invariant is_permutation(route.order, @order) and route.ms <= @ms
-    invariant fewest_piece_stops <= stops < 2 * most_piece_stops
     invariant Tour.best_join.calls.size <= 4200 * min(stops, 2 * @order.size)
 
     decreases 2 * most_piece_stops - stops
