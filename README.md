@@ -49,7 +49,7 @@ A file that's read in the direction the tape is moving needs no reversal if it's
 4. It relocates runs of up to 8 reads, never reversing them, until none that it tries saves time, for at most 200 passes (src/tour.stet).
 5. It anneals, accepting small losses for up to 10 million tries, and keeps the result if it's faster (src/improve.stet).
 
-All 104,135 files of the made-up tape take about 5 seconds. Beyond that the time grows with the square of the count, and 400,000 took 45 seconds. That sets in sooner if files overlap: 80,000 at one address took 36 seconds.
+All 104,135 files of the made-up tape take about 7 seconds. Beyond that the time grows with the square of the count, and 400,000 took a minute. That sets in sooner if files overlap: 80,000 at one address took 36 seconds.
 
 ## What's proved
 **The plan, as it's printed.** For any catalogue and list that are accepted (`plan_output` in src/main.stet):
