@@ -1,21 +1,22 @@
 # Notes
 
 ## Open questions
-None.
+- Is "minutes of winding and not hours" owed for each cartridge, or for the whole recall? I took it as each. A thousand scans from many cartridges wind for hours in all in any order, since each tape has to be wound out and back.
 
 ## Rules that must always hold
-1. Every file that I ask for is in the plan exactly once, and no other file is.
-2. The time that I'm told is the time that the simulated drive takes to replay the plan.
-3. The plan is never slower than reading my files in the order I asked for them, or in address order.
+1. Every file that I ask for is in the plan exactly once, and no other file is. It's under its own cartridge.
+2. The time that I'm told is the time that the simulated drive takes to replay the plan. With cartridges, the finish that I'm told is what `replay` gives for the plan with as many drives.
+3. The plan is never slower than reading my files in the order I asked for them, or in address order. With cartridges, it never finishes later than either.
 4. If there's no plan, as when a file can't be found, I'm told why. I never get a plan that quietly leaves a file out.
-5. A thousand files are planned in a few seconds. If they're scans picked at random, they then take minutes of winding and not hours.
-6. The same catalogue and list always give the same plan, on any machine.
+5. A thousand files are planned in a few seconds. If they're scans picked at random, they then take minutes of winding on each cartridge, and not hours.
+6. The same catalogue, list and number of drives always give the same plan, on any machine.
+7. No cartridge is ever in two drives at once, and no drive holds two cartridges.
 
 ## Other rules
 - Times include the rewind: each runs from the load point back to the load point.
 - A plan reads a file that's requested twice just once. Request order is then the order of first mentions.
 - "Minutes and not hours" is owed for scans picked at random. Some other lists need hours in any order.
-- Up to a thousand files in stretches of 5 to 200 neighbours, with at least half of each stretch wanted, wind for at most 10% more than if each stretch were planned as one file and then read through in address order. That holds however the list is ordered, and a stretch may be split.
+- Up to a thousand files in stretches of 5 to 200 neighbours, with at least half of each stretch wanted, wind for at most 10% more than if each stretch were planned as one file and then read through in address order. That holds however the list is ordered, and a stretch may be split. With cartridges, it holds of each one's route, unless request order becomes the plan.
 - The default sample winds for at most 1% more than 0:27:11.004.
 - Very long lists are accepted, and may be slow.
 - A line that begins with `#` and a space is always a comment, even if it was meant as a file's name.
@@ -26,6 +27,13 @@ None.
 - A catalogue or a list of more than 4 GB is refused as unreadable.
 - A catalogue is refused if a name is blank or repeated, has control characters or marks that change the direction of text, or begins with a byte-order mark, or if a file has no blocks or runs past the end of the tape. Files may overlap.
 - A file may run over the end of a wrap. The turn onto the next wrap counts as reading time.
-- In address order, files at the same address keep their request order.
-- An empty list has an empty plan, which takes no time.
+- In address order, files at the same address on the same cartridge keep their request order.
+- An empty list has an empty plan, which takes no time. If the catalogue has labels, the comparison still has a library's columns, with no mounts.
+- Labels that differ in case are different cartridges.
+- A label that's also a file's name is refused even if it's all digits, or the file's own. The line that's given is the first by which both have appeared.
+- A catalogue's line that ends with a tab after the size has an empty label, which is malformed.
+- A drive that waits for a cartridge takes no other visit meanwhile. The visit's printed time begins when the wait ends.
+- A visit always mounts its cartridge, even if the same drive has just put it away.
+- With more than eight cartridges, the visits go in ranked order, or in label order if that finishes sooner.
+- `catalogue --cartridges 1` has labels too, and the first cartridge has the files that the same seed gives without the option.
 - `sample` refuses to pick more files than the catalogue has.
