@@ -68,7 +68,7 @@ fn drawn_files(entries: [Entry]) -> List<File> {
     }
 
     place = entry.place?.file() else entry.anywhere
-    files.push(File { ..place, name })
+    files.push(File { name, address: place.address, blocks: place.blocks })
   }
 
   files

@@ -27,7 +27,11 @@ pub data Spot { wrap: Wrap, offset: Offset }
 // Where every recall begins and ends.
 pub const load_point = Spot { wrap: 0, offset: 0 }
 
-pub data File { name: Text, address: Address, blocks: BlockCount }
+// A cartridge's label. It's empty for a lone tape, which is already mounted.
+pub type Label = Text
+  where it.size <= 16 and it.bytes.all(byte => byte.is_letter() or byte.is_digit())
+
+pub data File { name: Text, address: Address, blocks: BlockCount, cartridge: Label = "" }
   where address + blocks <= capacity
 
 // A Map or a Set holds only a little more than this, and the times of this many reads fit in an
