@@ -1,4 +1,4 @@
-// Chooses the order of a recall.
+// Chooses the order of a recall from one tape.
 import ./cost
 import ./drive
 import ./greedy
@@ -107,7 +107,7 @@ fn faster(take first: Route, take second: Route) -> Route {
   if second.ms < first.ms { second } else { first }
 }
 
-fn first_mentions(requested: [File]) -> List<File> {
+pub fn first_mentions(requested: [File]) -> List<File> {
   proved require requested.size <= tape.most_files
   claim result == without_repeats(requested) and result.size <= requested.size
 
