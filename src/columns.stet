@@ -1,37 +1,38 @@
 // Lines up a table of ASCII text, without moving a word to another row or column.
 import ./lines
 
-pub data Row { label: Text, cells: [Text; 3] }
+pub data Row { label: Text, cells: List<Text> }
 
 // Labels are aligned left and cells right, with two spaces between columns.
-pub fn aligned(rows: [Row]) -> List<Text> {
+pub fn aligned(rows: [Row], cell_count: Size) -> List<Text> {
+  proved require every row in rows { row.cells.size == cell_count }
   claim result.size == rows.size
   claim every at, row in rows { shows(result[at], row) }
 
   label_width = widest(rows, row => row.label.size)
-  widths = [
-    widest(rows, row => row.cells[0].size),
-    widest(rows, row => row.cells[1].size),
-    widest(rows, row => row.cells[2].size),
-  ]
+  widths = List.filled_by(cell_count, column => widest(rows, row => row.cells[column].size))
   rows.map(row => row_text(row, label_width, widths))
 }
 
 inline fn widest(rows: [Row], width_of: fn(Row) -> Size) -> Size { rows.map(width_of).max() else 0 }
 
-fn row_text(row: Row, label_width: Size, widths: [Size; 3]) -> Text {
+fn row_text(row: Row, label_width: Size, widths: [Size]) -> Text {
+  proved require row.cells.size == widths.size
   claim shows(result, row)
 
-  label = row.label.pad_end(label_width)
-  prove words(label) == words(row.label) by {
-    if label.size > row.label.size {
-      a_gap_parts_words(row.label, label.size - row.label.size, [])
-    }
+  var line = row.label.pad_end(label_width)
+  prove words(line) == words(row.label) by {
+    if line.size > row.label.size { a_gap_parts_words(row.label, line.size - row.label.size, []) }
   }
 
-  with_one = with_cell(label, row.cells[0], widths[0])
-  with_two = with_cell(with_one, row.cells[1], widths[1])
-  with_cell(with_two, row.cells[2], widths[2])
+  for column, cell in row.cells {
+    invariant line.starts_with(row.label) and (lines.is_one_line(line) or not row.is_one_line())
+    invariant words(line) == words(row.label) + row.cells[..column].flat_map(done => words(done))
+
+    line = with_cell(line, cell, widths[column])
+  }
+
+  line
 }
 
 fn with_cell(line: Str, cell: Str, width: Size) -> Text {
@@ -50,9 +51,7 @@ pub spec fn shows(line: [u8], row: Row) -> Bool {
     and (lines.is_one_line(line) or not row.is_one_line())
 }
 
-pub spec fn Row.words(self) -> [List<u8>] {
-  words(@label) + words(@cells[0]) + words(@cells[1]) + words(@cells[2])
-}
+pub spec fn Row.words(self) -> [List<u8>] { words(@label) + @cells.flat_map(cell => words(cell)) }
 
 pub spec fn Row.is_one_line(self) -> Bool {
   lines.is_one_line(@label) and @cells.all(cell => lines.is_one_line(cell))

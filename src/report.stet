@@ -66,10 +66,11 @@ fn comparison_lines(plan: Plan) -> List<Text> {
     comparison_row("# address order", plan.by_address),
     comparison_row("# request order", plan.by_request),
   ]
-  columns.aligned(rows)
+  columns.aligned(rows, cell_count: 3)
 }
 
 fn heading(count: Size) -> Row {
+  claim result.cells.size == 3
   claim is_comment(result) and is_heading(result.words(), count)
 
   label = "# {count.with_noun("file", "files")}"
@@ -81,6 +82,7 @@ fn heading(count: Size) -> Row {
 
 fn comparison_row(label: Str, route: Route) -> Row {
   proved require label.starts_with("# ") and lines.is_one_line(label)
+  claim result.cells.size == 3
   claim is_comment(result) and has_times(result.words(), words(label), route.order)
 
   reading_ms = cost.total_read_ms(route.order)
