@@ -16,6 +16,8 @@ pub data Visit { cartridge: Label, reads: List<File>, drive: Int, from_ms: Int, 
 pub type Schedule {
   pub readonly order: List<File>,
   pub readonly visits: List<Visit>,
+  pub readonly winding_ms: Int,
+  pub readonly reading_ms: Int,
   pub readonly finish_ms: Int,
 }
   claim @order.size <= tape.most_files
@@ -24,6 +26,9 @@ pub type Schedule {
   claim every visit in @visits { is_whole(visit) }
   // No cartridge is ever in two drives at once, and no drive holds two cartridges.
   claim are_apart(@visits)
+  // Neither total has any mounting, putting away or waiting.
+  claim 0 <= @winding_ms == @visits.sum(visit => cost.recall_ms(visit.reads)) - @reading_ms
+  claim 0 <= @reading_ms == cost.reading_ms(@order)
   // It finishes when the last cartridge is put away.
   claim @finish_ms == last_end_ms(@visits, _ => true)
 
@@ -35,7 +40,7 @@ pub fn replay(order: [File], drives: DriveCount) -> Schedule {
   claim are_handed_out(result.visits, drives)
 
   var free_ms = List.filled(drives, 0), shelved_ms = Map<Label, Int>()
-  var visits = List<Visit>(), finish_ms = 0
+  var visits = List<Visit>(), tape_ms = 0, finish_ms = 0
   for reads in order.chunks_by(file => file.cartridge) {
     cartridge = reads[0].cartridge
     free = first_free(free_ms)
@@ -44,10 +49,12 @@ pub fn replay(order: [File], drives: DriveCount) -> Schedule {
     visits.push(Visit { cartridge, reads, drive: free + 1, from_ms, to_ms })
     free_ms[free] = to_ms
     shelved_ms[cartridge] = to_ms
+    tape_ms += to_ms - from_ms - mount_ms - put_away_ms
     finish_ms = max(finish_ms, to_ms)
   }
 
-  Schedule { order, visits, finish_ms }
+  reading_ms = cost.total_read_ms(order)
+  Schedule { order, visits, winding_ms: tape_ms - reading_ms, reading_ms, finish_ms }
 }
 
 pub fn visit_ms(reads: [File]) -> Int {

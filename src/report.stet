@@ -7,6 +7,8 @@ import ./lines
 import ./plan { Plan, Route }
 import ./tape { File, Spot }
 
+pub const reads_heading = "# name\twrap\toffset\thop_ms"
+
 // All but the files' lines are comments, so the whole text can be given to `replay`.
 pub fn plan_text(plan: Plan) -> Text {
   proved require catalogue.can_all_be_listed(plan.chosen.order)
@@ -15,7 +17,7 @@ pub fn plan_text(plan: Plan) -> Text {
 
   reads = read_lines(plan.chosen.order)
   comparison = comparison_lines(plan)
-  var all: List<Text> = ["# name\twrap\toffset\thop_ms"]
+  var all: List<Text> = [reads_heading]
   all.extend(reads)
   all.push("")
   all.extend(comparison)
@@ -26,7 +28,7 @@ pub fn plan_text(plan: Plan) -> Text {
   text
 }
 
-fn read_lines(order: [File]) -> List<Text> {
+pub fn read_lines(order: [File]) -> List<Text> {
   proved require catalogue.can_all_be_listed(order)
   claim result.size == order.size
   claim every at, file in order {
@@ -61,7 +63,7 @@ fn comparison_lines(plan: Plan) -> List<Text> {
   claim every line in result { line.starts_with("# ") and lines.is_one_line(line) }
 
   rows = [
-    heading(plan.chosen.order.size),
+    Row { label: count_label(plan.chosen.order.size), cells: ["winding", "reading", "total"] },
     comparison_row("# this plan", plan.chosen),
     comparison_row("# address order", plan.by_address),
     comparison_row("# request order", plan.by_request),
@@ -69,15 +71,15 @@ fn comparison_lines(plan: Plan) -> List<Text> {
   columns.aligned(rows, cell_count: 3)
 }
 
-fn heading(count: Size) -> Row {
-  claim result.cells.size == 3
-  claim is_comment(result) and is_heading(result.words(), count)
+pub fn count_label(count: Size) -> Text {
+  claim result.starts_with("# ") and lines.is_one_line(result)
+  claim words(result) == count_words(count)
 
   label = "# {count.with_noun("file", "files")}"
   spec noun = if count == 1 { "file" } else { "files" }
   prove label == "#".bytes + [' '] + decimal_with_commas(count) + [' '] + noun
   prove words(label) == ["#", decimal_with_commas(count), noun]
-  Row { label, cells: ["winding", "reading", "total"] }
+  label
 }
 
 fn comparison_row(label: Str, route: Route) -> Row {
@@ -108,7 +110,7 @@ pub spec fn shows_plan(
     and shows_comparison(printed[order.size + 2..], order, by_address, by_request)
 }
 
-spec fn shows_read(line: [u8], head: Spot, file: File) -> Bool {
+pub spec fn shows_read(line: [u8], head: Spot, file: File) -> Bool {
   cells = line.parts('\t')
   cells.size == 4
     and cells[0] == file.name
@@ -131,8 +133,12 @@ spec fn shows_comparison(
 }
 
 spec fn is_heading(row: [List<u8>], count: Int) -> Bool {
+  row == count_words(count) + ["winding", "reading", "total"]
+}
+
+pub spec fn count_words(count: Int) -> [List<u8>] {
   noun = if count == 1 { "file" } else { "files" }
-  row == ["#", decimal_with_commas(count), noun, "winding", "reading", "total"]
+  ["#", decimal_with_commas(count), noun]
 }
 
 // The row has its label, and then the winding, reading and total. The drive takes `recall_ms`.
@@ -144,4 +150,4 @@ spec fn has_times(row: [List<u8>], label: [List<u8>], order: [File]) -> Bool {
     and clock.shows(row[label.size + 2], cost.recall_ms(order))
 }
 
-spec fn is_comment(row: Row) -> Bool { row.label.starts_with("# ") and row.is_one_line() }
+pub spec fn is_comment(row: Row) -> Bool { row.label.starts_with("# ") and row.is_one_line() }
