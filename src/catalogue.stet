@@ -1,15 +1,17 @@
-// Which files are on the tape, and the two kinds of text that name them.
+// Which files are on which tape, and the two kinds of text that name them.
 //
-// A catalogue has a line for each file: its name, address and size in blocks, with tabs between. A
-// list has a name on each line. Further columns are ignored, so a plan is a list too, but they may
-// not name another file.
+// A catalogue has a line for each file: its name, address and size in blocks, and perhaps its
+// cartridge's label, with tabs between. A list has a name on each line. Further columns are
+// ignored, so a plan is a list too, but they may not name another file.
 import ./lines as text_lines
-import ./tape { Address, BlockCount, File }
+import ./tape { Address, BlockCount, File, Label }
 
 const byte_order_mark = "\u{feff}"
 
-pub type Catalogue { by_name: Map<Text, File> }
+// Without labels, it's one tape that's already mounted.
+pub type Catalogue { by_name: Map<Text, File>, pub readonly has_labels: Bool }
   claim every name, file in @by_name { file.name == name and can_be_listed(name) }
+  claim every _, file in @by_name { (file.cartridge != "") == @has_labels }
 
 // Every file, in the catalogue's order.
 pub spec fn Catalogue.contents(self) -> [File] { @by_name.entry_list().map(entry => entry.value) }
@@ -36,6 +38,10 @@ pub table Problem | message: Str {
   bad_size        | "the size isn't a number of blocks that a tape can hold"
   past_the_end    | "the file runs past the end of the tape"
   repeated_name   | "an earlier file has the same name"
+  bad_label       | "a cartridge's label has to be 1 to 16 ASCII letters and digits"
+  missing_label   | "the first file has a cartridge's label, and this one has none"
+  stray_label     | "this file has a cartridge's label, and the first one has none"
+  label_is_name   | "a cartridge's label is also a file's name"
   shared_line     | "another file is named after a tab, and each name needs its own line"
   unknown_file    | "the catalogue has no file of this name"
 }
@@ -46,21 +52,26 @@ pub fn Catalogue.parse(text: Str) -> Catalogue {
   proved require text.size <= tape.most_files
   claim terminates
 
-  // Each line gives one file, with the name, address and size that it says, and there are no
-  // others.
+  // Each line gives one file, with the name, address, size and label that it says, and there are
+  // no others.
   spec wanted = entries(text.lines())
   claim if succeeds {
     result.contents().size == wanted.size
       and every at, line in wanted { describes(line, result.contents()[at]) }
   }
 
+  claim if succeeds {
+    result.has_labels == (wanted.size > 0 and label_in(wanted[0]) != "")
+  }
+
   // It's refused just when it breaks a rule.
   claim succeeds
     == (text.lines().all(line => text_lines.is_one_line(line))
       and wanted.all(line => is_good_entry(line))
-      and wanted.all_distinct(line => line.parts('\t')[0]))
+      and wanted.all_distinct(line => line.parts('\t')[0])
+      and are_well_labelled(wanted))
 
-  var by_name = Map<Text, File>()
+  var by_name = Map<Text, File>(), labels = Set<Text>()
   lines = text.lines()
   for index, line in lines {
     spec done = entries(lines[..index])
@@ -77,10 +88,31 @@ pub fn Catalogue.parse(text: Str) -> Catalogue {
     if is_blank_or_comment(line) { continue }
     file = parse_file(line) catch problem { fail BadLine { number: index + 1, problem } }
     if by_name.has(file.name) { fail BadLine { number: index + 1, problem: :repeated_name } }
+    if label_problem(file, by_name, labels) is some(problem) {
+      fail BadLine { number: index + 1, problem }
+    }
+
+    if file.cartridge != "" { labels.add(file.cartridge) }
     by_name[file.name] = file
   }
 
-  Catalogue { by_name }
+  Catalogue { by_name, has_labels: not labels.is_empty() }
+}
+
+// Compares a file with those above it, which have these labels.
+fn label_problem(file: File, earlier: Map<Text, File>, labels: Set<Text>) -> Problem? {
+  if file.cartridge == "" {
+    return if labels.is_empty() { none } else { :missing_label }
+  }
+
+  if labels.is_empty() and not earlier.is_empty() { return :stray_label }
+
+  // In a list, a catalogue's line with such a label would be a shared line.
+  if file.cartridge == file.name or earlier.has(file.cartridge) or labels.has(file.name) {
+    return :label_is_name
+  }
+
+  none
 }
 
 pub fn Catalogue.files(self) -> List<File> {
@@ -138,8 +170,14 @@ fn Catalogue.names_another_file(self, line: Str) -> Bool {
 }
 
 pub fn catalogue_text(files: [File]) -> Text {
-  var text = "# name\taddress\tblocks\n"
-  for file in files { text.add("{file.name}\t{file.address}\t{file.blocks}\n") }
+  has_labels = files.any(file => file.cartridge != "")
+  var text = "# name\taddress\tblocks{if has_labels { "\tcartridge" } else { "" }}\n"
+  for file in files {
+    text.add("{file.name}\t{file.address}\t{file.blocks}")
+    if has_labels { text.add("\t{file.cartridge}") }
+    text.add("\n")
+  }
+
   text
 }
 
@@ -229,13 +267,21 @@ fn parse_file(line: Str) -> File {
     can_be_listed(result.name)
   }
 
-  [name, address_text, blocks_text] = line.split('\t').list() else fail Problem.bad_columns
+  columns = line.split('\t').list()
+  if columns.size > 4 { fail Problem.bad_columns }
+  [name, address_text, blocks_text, ..] = columns else fail Problem.bad_columns
   if name.is_blank() or name.char_list().any(c => c.is_unsafe_to_print()) { fail Problem.bad_name }
   if name.starts_with(byte_order_mark) { fail Problem.marked_name }
   address = parse_address(address_text) else fail Problem.bad_address
   blocks = parse_block_count(blocks_text) else fail Problem.bad_size
   if address + blocks > tape.capacity { fail Problem.past_the_end }
-  File { name, address, blocks }
+  label = columns.get(3) else return File { name, address, blocks }
+  cartridge = parse_label(label) else fail Problem.bad_label
+  File { name, address, blocks, cartridge }
+}
+
+fn parse_label(text: Str) -> Label? {
+  if text.is_empty() { none } else { Label.of(text) }
 }
 
 fn parse_address(text: Str) -> Address? { Address.of(try text.to_int()) }
@@ -271,21 +317,37 @@ spec fn is_number(column: [u8]) -> Bool {
 
 spec fn describes(line: [u8], file: File) -> Bool {
   columns = line.parts('\t')
-  columns.size == 3
+  3 <= columns.size <= 4
     and columns[0] == file.name
+    and label_in(line) == file.cartridge
     and parsed_int(columns[1]) == file.address
     and parsed_int(columns[2]) == file.blocks
 }
 
 spec fn is_good_entry(line: [u8]) -> Bool {
   columns = line.parts('\t')
-  columns.size == 3
+  (columns.size == 3 or (columns.size == 4 and is_good_label(columns[3])))
     and is_good_name(columns[0])
     and parsed_int(columns[1]) is some(address)
     and parsed_int(columns[2]) is some(blocks)
     and address >= 0
     and blocks >= 1
     and address + blocks <= tape.capacity
+}
+
+spec fn label_in(line: [u8]) -> [u8] { line.parts('\t').get(3) else [] }
+
+spec fn is_good_label(label: [u8]) -> Bool {
+  1 <= label.size <= 16 and every byte in label { byte is 'A'..='Z' | 'a'..='z' | '0'..='9' }
+}
+
+// Every file has a label or none does, and no label is a file's name.
+spec fn are_well_labelled(lines: [Str]) -> Bool {
+  every line in lines {
+    every other in lines {
+      (label_in(line) == "") == (label_in(other) == "") and label_in(line) != other.parts('\t')[0]
+    }
+  }
 }
 
 spec fn is_good_name(name: [u8]) -> Bool {

@@ -73,7 +73,8 @@ fn problem_with(line: Str) -> Problem? {
 }
 
 test "a bad line in a catalogue is refused" {
-  expect problem_with(each("a 1 1", "a\t1", "a\t1\t1\t1")) == :bad_columns
+  expect problem_with(each("a 1 1", "a\t1", "a\t1\t1\t1\t1")) == :bad_columns
+  expect problem_with("a\t1\t1\t1") == :stray_label
   expect problem_with(each("\t1\t1", " \t1\t1", "a\u{1b}\t1\t1")) == :bad_name
   expect problem_with("a\t{each("-1", "10400000", "x", "")}\t1") == :bad_address
   expect problem_with("a\t1\t{each("0", "1.5", "9223372036854775807")}") == :bad_size
@@ -94,6 +95,56 @@ test "a catalogue or a list can begin with a byte-order mark" {
 }
 
 test "files may share blocks" { expect problem_with("second\t0\t1") is none }
+
+test "a fourth column is the cartridge's label" {
+  label = each("T", "7", "ICE001", "0123456789azAZxy")
+  known = Catalogue.parse("a\t0\t1\t{label}\r\nb\t0\t1\tother")
+  expect known.has_labels and known.files().map(file => file.cartridge) == [label, "other"]
+  expect not Catalogue.parse(each(sample, "", "# a\t0\t1\tT")).has_labels
+}
+
+test "a malformed label is refused" {
+  label = each("", " ", "T 1", "T1 ", "T-1", "T_1", "é", "٧", "@", "[", "0123456789azAZxyz")
+  expect Catalogue.parse("a\t0\t1\tT\nb\t0\t1\t{label}") fails BadLine {
+    number: 2,
+    problem: :bad_label,
+  }
+}
+
+test "the first line that differs from the first file's in having a label is refused" {
+  expect Catalogue.parse("# a\n\na\t0\t1\tT\nb\t0\t1\nc\t0\t1") fails BadLine {
+    number: 4,
+    problem: :missing_label,
+  }
+
+  expect Catalogue.parse("# a\n\na\t0\t1\nb\t0\t1\tT\nc\t0\t1\tT") fails BadLine {
+    number: 4,
+    problem: :stray_label,
+  }
+}
+
+test "a label can't be a file's name, whichever comes first" {
+  word = each("INDEX", "7")
+  lines = each(
+    "{word}\t0\t1\tT\nb\t0\t1\t{word}",
+    "a\t0\t1\t{word}\n{word}\t0\t1\tT",
+    "a\t0\t1\tT\n{word}\t0\t1\t{word}",
+  )
+  expect Catalogue.parse(lines) fails BadLine { number: 2, problem: :label_is_name }
+}
+
+test "names are unique across cartridges" {
+  expect Catalogue.parse("a\t0\t1\tT1\na\t0\t1\tT2") fails BadLine {
+    number: 2,
+    problem: :repeated_name,
+  }
+}
+
+test "a catalogue with labels reads back as it was written, and serves as a list" {
+  text = "# name\taddress\tblocks\tcartridge\nt1\t0\t1\tT1\nb\t0\t1\tT2\n"
+  known = Catalogue.parse(text)
+  expect catalogue_text(known.files()) == text and known.look_up(text) == known.files()
+}
 
 test "a damaged catalogue is read or refused, without a panic" (position: u8, byte: u8) {
   var damaged = copy sample.bytes

@@ -9,6 +9,9 @@ import ./catalogue { BadLine, Catalogue }
 import ./clock
 import ./cost
 import ./drive
+import ./library { DriveCount }
+import ./library_plan { LibraryPlan }
+import ./library_report
 import ./lines
 import ./made_up
 import ./plan { Plan }
@@ -18,11 +21,16 @@ import ./tour { Tour }
 
 // Orders the reads of a tape recall so that the drive spends little time winding.
 type Command =
-  | plan(catalogue: cli.File, list: cli.FileOrDash)  // order the listed files, and predict the time
-  | catalogue(MakeUp)                                // print a made-up catalogue of a full tape
-  | sample(catalogue: cli.File, Sample)              // print a list of files picked at random
+  // order the listed files, and predict the time
+  | plan(catalogue: cli.File, list: cli.FileOrDash, Library)
+  | catalogue(MakeUp)                    // print a made-up catalogue of a full tape
+  | sample(catalogue: cli.File, Sample)  // print a list of files picked at random
   // time the listed reads on the simulated drive
-  | replay(catalogue: cli.File, list: cli.FileOrDash)
+  | replay(catalogue: cli.File, list: cli.FileOrDash, Library)
+
+data Library {
+  drives: DriveCount = 1,  // how many drives share the cartridges
+}
 
 data MakeUp {
   seed: Int = 1,  // the same seed gives the same tape
@@ -89,26 +97,51 @@ fn run(command: Command) -> Text {
     last read_catalogue returned parsed and identical(known, parsed)
   }
 
-  claim if succeeds and command is :plan(_, _) {
-    any read_list(known, _) returned requested { result == plan_output(known, requested) }
+  claim if succeeds and command is :plan(_, _, options) {
+    any read_list(known, _) returned requested {
+      if known.has_labels {
+        result == library_plan_output(known, requested, options.drives)
+      } else {
+        result == plan_output(known, requested)
+      }
+    }
   }
 
-  claim if succeeds and command is :replay(_, _) {
-    any read_list(_, _) returned order {
-      clock.shows(result.bytes[..max(result.size - 1, 0)], drive.replay(order))
+  claim if succeeds and command is :replay(_, _, options) {
+    any read_list(known, _) returned order {
+      clock.shows(
+        result.bytes[..max(result.size - 1, 0)],
+        if known.has_labels {
+          library.replay(order, options.drives).finish_ms
+        } else {
+          drive.replay(order)
+        },
+      )
     }
   }
 
   match command {
-    :plan(catalogue_file, list) => {
+    :plan(catalogue_file, list, options) => {
       known = read_catalogue(catalogue_file)
-      plan_output(known, read_list(known, list))
+      requested = read_list(known, list)
+      if known.has_labels {
+        library_plan_output(known, requested, options.drives)
+      } else {
+        plan_output(known, requested)
+      }
     }
     :catalogue(options) => catalogue.catalogue_text(made_up.catalogue(options.seed))
     :sample(catalogue_file, options) => sample(read_catalogue(catalogue_file).files(), options)
-    :replay(catalogue_file, list) => {
-      order = read_list(read_catalogue(catalogue_file), list)
-      "{clock.text(drive.replay(order))}\n"
+    :replay(catalogue_file, list, options) => {
+      known = read_catalogue(catalogue_file)
+      order = read_list(known, list)
+      ms = if known.has_labels {
+        library.replay(order, options.drives).finish_ms
+      } else {
+        drive.replay(order)
+      }
+
+      "{clock.text(ms)}\n"
     }
   }
 }
@@ -144,6 +177,12 @@ spec fn keeps_the_rules(
     and cost.recall_ms(order) <= cost.recall_ms(by_request)
     and cost.recall_ms(order) <= cost.recall_ms(by_address)
     and report.shows_plan(printed, order, by_address, by_request)
+}
+
+fn library_plan_output(known: Catalogue, requested: [File], drives: DriveCount) -> Text {
+  proved require requested.size <= tape.most_files and every file in requested { known.has(file) }
+
+  library_report.plan_text(LibraryPlan.new(requested, drives))
 }
 
 fn sample(files: [File], options: Sample) -> Text {
