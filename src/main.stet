@@ -13,7 +13,7 @@ import ./library { DriveCount }
 import ./library_plan { LibraryPlan }
 import ./library_report
 import ./lines
-import ./made_up
+import ./made_up { CartridgeCount }
 import ./plan { Plan }
 import ./report
 import ./tape { File }
@@ -33,7 +33,8 @@ data Library {
 }
 
 data MakeUp {
-  seed: Int = 1,  // the same seed gives the same tape
+  seed: Int = 1,                // the same seed gives the same tape
+  cartridges: CartridgeCount?,  // fill N labelled cartridges
 }
 
 data Sample {
@@ -130,7 +131,8 @@ fn run(command: Command) -> Text {
         plan_output(known, requested)
       }
     }
-    :catalogue(options) => catalogue.catalogue_text(made_up.catalogue(options.seed))
+    :catalogue(options) =>
+      catalogue.catalogue_text(made_up.catalogue(options.seed, options.cartridges))
     :sample(catalogue_file, options) => sample(read_catalogue(catalogue_file).files(), options)
     :replay(catalogue_file, list, options) => {
       known = read_catalogue(catalogue_file)

@@ -360,6 +360,13 @@ test "there can be 1 to 64 drives" with scenarios {
   })
 }
 
+test "there can be 1 to 64 made-up cartridges" with scenarios {
+  with_tool(() => {
+    ran = run_command("catalogue --cartridges {each("0", "65", "-1", "1.5", "two")}")
+    expect ran.exit_code == 2 and ran.stdout == "" and ran.stderr.contains("--cartridges")
+  })
+}
+
 test "help is printed like any other answer" with scenarios {
   with_tool(() => {
     expected = """
