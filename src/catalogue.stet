@@ -8,10 +8,16 @@ import ./tape { Address, BlockCount, File, Label }
 
 const byte_order_mark = "\u{feff}"
 
-// Without labels, it's one tape that's already mounted.
-pub type Catalogue { by_name: Map<Text, File>, pub readonly has_labels: Bool }
+pub type Catalogue { by_name: Map<Text, File>, labels: Set<Text> }
   claim every name, file in @by_name { file.name == name and can_be_listed(name) }
-  claim every _, file in @by_name { (file.cartridge != "") == @has_labels }
+  // Every file has a label or none does, and `labels` has just theirs.
+  claim every _, file in @by_name {
+    if file.cartridge == "" { @labels.is_empty() } else { @labels.has(file.cartridge) }
+  }
+  claim every label in @labels {
+    any _, file in @by_name { file.cartridge == label }
+  }
+  claim @labels.size <= @by_name.size
 
 // Every file, in the catalogue's order.
 pub spec fn Catalogue.contents(self) -> [File] { @by_name.entry_list().map(entry => entry.value) }
@@ -60,10 +66,6 @@ pub fn Catalogue.parse(text: Str) -> Catalogue {
       and every at, line in wanted { describes(line, result.contents()[at]) }
   }
 
-  claim if succeeds {
-    result.has_labels == (wanted.size > 0 and label_in(wanted[0]) != "")
-  }
-
   // It's refused just when it breaks a rule.
   claim succeeds
     == (text.lines().all(line => text_lines.is_one_line(line))
@@ -71,48 +73,92 @@ pub fn Catalogue.parse(text: Str) -> Catalogue {
       and wanted.all_distinct(line => line.parts('\t')[0])
       and are_well_labelled(wanted))
 
-  var by_name = Map<Text, File>(), labels = Set<Text>()
+  var known = Catalogue { by_name: Map(), labels: Set() }
   lines = text.lines()
   for index, line in lines {
     spec done = entries(lines[..index])
 
-    invariant by_name.size == done.size <= index
-    invariant every at, entry in by_name.entry_list() {
-      describes(done[at], entry.value)
-        and entry.key == entry.value.name
-        and can_be_listed(entry.key)
-        and is_good_entry(done[at])
+    invariant known.contents().size == done.size <= index
+    invariant every at, file in known.contents() {
+      describes(done[at], file) and is_good_entry(done[at])
     }
+
+    invariant done.all_distinct(earlier => earlier.parts('\t')[0]) and are_well_labelled(done)
+    invariant lines[..index].all(earlier => text_lines.is_one_line(earlier))
 
     if has_line_end(line) { fail BadLine { number: index + 1, problem: :stray_line_end } }
     if is_blank_or_comment(line) { continue }
     file = parse_file(line) catch problem { fail BadLine { number: index + 1, problem } }
-    if by_name.has(file.name) { fail BadLine { number: index + 1, problem: :repeated_name } }
-    if label_problem(file, by_name, labels) is some(problem) {
-      fail BadLine { number: index + 1, problem }
-    }
-
-    if file.cartridge != "" { labels.add(file.cartridge) }
-    by_name[file.name] = file
+    prove wanted == done + [line] + entries(lines[index + 1..])
+    proof a_line_fits_as_its_file_does(
+      done,
+      known.contents(),
+      line,
+      file,
+      entries(lines[index + 1..]),
+    )
+    known.add(file) catch problem { fail BadLine { number: index + 1, problem } }
   }
 
-  Catalogue { by_name, has_labels: not labels.is_empty() }
+  known
 }
 
-// Compares a file with those above it, which have these labels.
-fn label_problem(file: File, earlier: Map<Text, File>, labels: Set<Text>) -> Problem? {
+fn Catalogue.add(edit self, take file: File) {
+  proved require can_be_listed(file.name) and @contents().size < tape.most_files
+  claim never panics
+  claim succeeds == fits((old self).contents(), old file)
+  claim if succeeds { @contents() == (old self).contents() + [old file] }
+
+  if @by_name.has(file.name) { fail Problem.repeated_name }
   if file.cartridge == "" {
-    return if labels.is_empty() { none } else { :missing_label }
+    if @has_labels() { fail Problem.missing_label }
+  } else {
+    if not @has_labels() and not @by_name.is_empty() { fail Problem.stray_label }
+
+    // As a list, the catalogue would have shared lines.
+    if file.cartridge == file.name or @by_name.has(file.cartridge) or @labels.has(file.name) {
+      fail Problem.label_is_name
+    }
+
+    @labels.add(file.cartridge)
   }
 
-  if labels.is_empty() and not earlier.is_empty() { return :stray_label }
+  @by_name[file.name] = file
+}
 
-  // In a list, a catalogue's line with such a label would be a shared line.
-  if file.cartridge == file.name or earlier.has(file.cartridge) or labels.has(file.name) {
-    return :label_is_name
+spec fn fits(earlier: [File], file: File) -> Bool {
+  file.cartridge != file.name and every other in earlier {
+    other.name != file.name
+      and (other.cartridge == "") == (file.cartridge == "")
+      and other.cartridge != file.name
+      and other.name != file.cartridge
   }
+}
 
-  none
+proof fn a_line_fits_as_its_file_does(
+  above: [Str],
+  earlier: [File],
+  line: Str,
+  file: File,
+  below: [Str],
+) {
+  require earlier.size == above.size and every at, other in earlier { describes(above[at], other) }
+  require describes(line, file)
+  require above.all_distinct(entry => entry.parts('\t')[0]) and are_well_labelled(above)
+  claim if fits(earlier, file) {
+    (above + [line]).all_distinct(entry => entry.parts('\t')[0])
+      and are_well_labelled(above + [line])
+  } else {
+    not ((above + [line] + below).all_distinct(entry => entry.parts('\t')[0])
+      and are_well_labelled(above + [line] + below))
+  }
+}
+
+// Without labels, it's one tape that's already mounted.
+pub fn Catalogue.has_labels(self) -> Bool {
+  claim result == any file in @contents() { file.cartridge != "" }
+
+  not @labels.is_empty()
 }
 
 pub fn Catalogue.files(self) -> List<File> {
@@ -237,6 +283,11 @@ pub proof fn comments_leave_a_list(lines: [Str], first: Int, files: [File]) {
   prove entries(requests) == requests
 }
 
+pub proof fn lists_join(above: [Str], first: [File], below: [Str], second: [File]) {
+  require is_list_of(above, first), is_list_of(below, second)
+  claim is_list_of(above + below, first + second)
+}
+
 // Text whose lines end in another way looks like one long line, most of which could be skipped.
 fn has_line_end(line: Str) -> Bool {
   claim result == not text_lines.is_one_line(line)
@@ -343,9 +394,10 @@ spec fn is_good_label(label: [u8]) -> Bool {
 
 // Every file has a label or none does, and no label is a file's name.
 spec fn are_well_labelled(lines: [Str]) -> Bool {
-  every line in lines {
-    every other in lines {
-      (label_in(line) == "") == (label_in(other) == "") and label_in(line) != other.parts('\t')[0]
+  every at in 0..lines.size {
+    every other in 0..lines.size {
+      (label_in(lines[at]) == "") == (label_in(lines[other]) == "")
+        and label_in(lines[at]) != lines[other].parts('\t')[0]
     }
   }
 }

@@ -99,8 +99,8 @@ test "files may share blocks" { expect problem_with("second\t0\t1") is none }
 test "a fourth column is the cartridge's label" {
   label = each("T", "7", "ICE001", "0123456789azAZxy")
   known = Catalogue.parse("a\t0\t1\t{label}\r\nb\t0\t1\tother")
-  expect known.has_labels and known.files().map(file => file.cartridge) == [label, "other"]
-  expect not Catalogue.parse(each(sample, "", "# a\t0\t1\tT")).has_labels
+  expect known.has_labels() and known.files().map(file => file.cartridge) == [label, "other"]
+  expect not Catalogue.parse(each(sample, "", "# a\t0\t1\tT")).has_labels()
 }
 
 test "a malformed label is refused" {

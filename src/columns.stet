@@ -60,6 +60,16 @@ pub spec fn Row.is_one_line(self) -> Bool {
 // What stands between the spaces.
 pub spec fn words(line: [u8]) -> [List<u8>] { line.parts(' ').filter(part => part.size > 0) }
 
+pub proof fn the_words_of_a_short_row(row: Row) {
+  require 3 <= row.cells.size <= 4
+  claim row.words()
+    == words(row.label)
+      + words(row.cells[0])
+      + words(row.cells[1])
+      + words(row.cells[2])
+      + if row.cells.size == 4 { words(row.cells[3]) } else { [] }
+}
+
 proof fn a_gap_parts_words(left: [u8], gap: Int, right: [u8]) {
   require gap >= 1
   decreases gap

@@ -6,6 +6,9 @@ import ./tape { File, Label }
 const mount_ms = 30_000
 const put_away_ms = 20_000
 
+// No visit takes this long for each of its reads.
+pub const longest_visit_ms = 33_000_000
+
 pub type DriveCount = Int where 1 <= it <= 64
 
 // A run of reads on one cartridge, from the start of mounting to the end of putting away. Drives
@@ -23,6 +26,7 @@ pub type Schedule {
   claim @order.size <= tape.most_files
   // The visits are the order's runs, so each read is made once, and on its own cartridge.
   claim @visits.map(visit => visit.reads) == runs_of(@order)
+  claim @visits.flat_map(visit => visit.reads) == @order
   claim every visit in @visits { is_whole(visit) }
   // No cartridge is ever in two drives at once, and no drive holds two cartridges.
   claim are_apart(@visits)
@@ -30,7 +34,7 @@ pub type Schedule {
   claim 0 <= @winding_ms == @visits.sum(visit => cost.recall_ms(visit.reads)) - @reading_ms
   claim 0 <= @reading_ms == cost.reading_ms(@order)
   // It finishes when the last cartridge is put away.
-  claim @finish_ms == last_end_ms(@visits, _ => true)
+  claim 0 <= @finish_ms == last_end_ms(@visits, _ => true)
 
 pub fn replay(order: [File], drives: DriveCount) -> Schedule {
   proved require order.size <= tape.most_files
@@ -41,7 +45,27 @@ pub fn replay(order: [File], drives: DriveCount) -> Schedule {
 
   var free_ms = List.filled(drives, 0), shelved_ms = Map<Label, Int>()
   var visits = List<Visit>(), tape_ms = 0, finish_ms = 0
-  for reads in order.chunks_by(file => file.cartridge) {
+  runs = order.chunks_by(file => file.cartridge)
+  proof runs_make_the_order(order)
+  for at, reads in runs {
+    spec done = runs[..at].sum(run => run.size)
+
+    invariant visits.map(visit => visit.reads) == runs[..at] and visits.size == at
+    invariant free_ms.size == drives and shelved_ms.size <= at
+    invariant every number, ms in free_ms { ms == drive_free_ms(visits, number + 1) }
+    invariant every label: Label {
+      (shelved_ms.get(label) else 0) == cartridge_free_ms(visits, label)
+    }
+
+    invariant finish_ms == last_end_ms(visits, _ => true) and finish_ms <= longest_visit_ms * done
+    invariant every visit in visits { is_whole(visit) and visit.to_ms <= finish_ms }
+    invariant every ms in free_ms { 0 <= ms <= finish_ms }
+    invariant every _, ms in shelved_ms { 0 <= ms <= finish_ms }
+    invariant tape_ms == visits.sum(visit => cost.recall_ms(visit.reads))
+    invariant runs[..at].sum(run => cost.reading_ms(run)) <= tape_ms <= longest_visit_ms * done
+    invariant are_apart(visits) and are_handed_out(visits, drives)
+
+    prove done + reads.size <= order.size
     cartridge = reads[0].cartridge
     free = first_free(free_ms)
     from_ms = max(free_ms[free], shelved_ms.get(cartridge) else 0)
@@ -53,21 +77,39 @@ pub fn replay(order: [File], drives: DriveCount) -> Schedule {
     finish_ms = max(finish_ms, to_ms)
   }
 
+  proof flat_map_same(visits, visit => visit.reads, runs_of(order), run => run)
   reading_ms = cost.total_read_ms(order)
   Schedule { order, visits, winding_ms: tape_ms - reading_ms, reading_ms, finish_ms }
 }
 
 pub fn visit_ms(reads: [File]) -> Int {
-  proved require reads.size <= tape.most_files
+  proved require 1 <= reads.size <= tape.most_files
+  claim never panics
+  claim result == 30_000 + cost.recall_ms(reads) + 20_000
+  claim 0 <= result <= longest_visit_ms * reads.size
 
   mount_ms + drive.replay(reads) + put_away_ms
 }
 
 // Returns the position of the drive that's free first, or the lowest on a tie.
 pub fn first_free(free_ms: [Int]) -> Int {
-  require free_ms.size >= 1
+  proved require free_ms.size >= 1
+  claim never panics
+  claim 0 <= result < free_ms.size
+  claim every at, ms in free_ms {
+    if at < result { ms > free_ms[result] } else { ms >= free_ms[result] }
+  }
 
   free_ms.find_min_by(ms => ms) else panic("there's a drive")
+}
+
+pub proof fn runs_make_the_order(order: [File]) {
+  claim runs_of(order).flat_map(run => run) == order
+  claim runs_of(order).sum(run => run.size) == order.size
+  claim runs_of(order).sum(run => cost.reading_ms(run)) == cost.reading_ms(order)
+  claim every run in runs_of(order) {
+    every file in run { file.cartridge == run[0].cartridge }
+  }
 }
 
 // The rest of this file is the library as README.md gives it, with its figures written out again.

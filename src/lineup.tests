@@ -32,8 +32,8 @@ fn all_orders(left: [Int]) -> List<List<Int>> {
 }
 
 test "the orders are numbered as a dictionary would list them" {
-  ranked = [5, 2, 7, 0, 3, 1, 6, 4][..each(0, 1, 2, 5, 8)].list()
-  expect List.filled_by(order_count(ranked.size), number => nth_order(ranked, number))
+  ranked = [5, 2, 7, 0, 3, 1, 6, 4][..each(0..=8)].list()
+  expect List.filled_by(order_counts[ranked.size], number => nth_order(ranked, number))
     == all_orders(ranked)
 }
 

@@ -100,7 +100,7 @@ fn run(command: Command) -> Text {
 
   claim if succeeds and command is :plan(_, _, options) {
     any read_list(known, _) returned requested {
-      if known.has_labels {
+      if known.has_labels() {
         result == library_plan_output(known, requested, options.drives)
       } else {
         result == plan_output(known, requested)
@@ -112,7 +112,7 @@ fn run(command: Command) -> Text {
     any read_list(known, _) returned order {
       clock.shows(
         result.bytes[..max(result.size - 1, 0)],
-        if known.has_labels {
+        if known.has_labels() {
           library.replay(order, options.drives).finish_ms
         } else {
           drive.replay(order)
@@ -125,7 +125,7 @@ fn run(command: Command) -> Text {
     :plan(catalogue_file, list, options) => {
       known = read_catalogue(catalogue_file)
       requested = read_list(known, list)
-      if known.has_labels {
+      if known.has_labels() {
         library_plan_output(known, requested, options.drives)
       } else {
         plan_output(known, requested)
@@ -137,7 +137,7 @@ fn run(command: Command) -> Text {
     :replay(catalogue_file, list, options) => {
       known = read_catalogue(catalogue_file)
       order = read_list(known, list)
-      ms = if known.has_labels {
+      ms = if known.has_labels() {
         library.replay(order, options.drives).finish_ms
       } else {
         drive.replay(order)
@@ -183,8 +183,18 @@ spec fn keeps_the_rules(
 
 fn library_plan_output(known: Catalogue, requested: [File], drives: DriveCount) -> Text {
   proved require requested.size <= tape.most_files and every file in requested { known.has(file) }
+  claim terminates
 
-  library_report.plan_text(LibraryPlan.new(requested, drives))
+  // The text shows the plan that LibraryPlan.new makes its claims of. Read back as `replay` would
+  // read it, it has that plan's files, and the library keeps to the schedule that it shows.
+  spec made = LibraryPlan.new(requested, drives)
+  claim library_report.shows_plan(result.lines(), made)
+  claim known.look_up(result) returns order and library.replay(order, drives) == made.chosen
+
+  planned = LibraryPlan.new(requested, drives)
+  text = library_report.plan_text(planned)
+  proof catalogue.a_list_reads_back(known, planned.chosen.order, text)
+  text
 }
 
 fn sample(files: [File], options: Sample) -> Text {

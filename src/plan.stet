@@ -40,6 +40,7 @@ pub fn Plan.new(requested: [File]) -> Plan {
   // Every requested file is read exactly once, and nothing else is read.
   claim every file in requested { result.chosen.order.count_of(file) == 1 }
   claim every file in result.chosen.order { requested.has(file) }
+  claim is_permutation(result.chosen.order, result.by_request.order)
 
   // Neither of the simpler orders would take the drive less time.
   claim drive.replay(result.chosen.order) <= drive.replay(result.by_request.order)
@@ -132,6 +133,13 @@ pub spec fn without_repeats(files: [File]) -> [File] {
   last = files.last() else return []
   earlier = files[..files.size - 1]
   if earlier.has(last) { without_repeats(earlier) } else { without_repeats(earlier) + [last] }
+}
+
+pub proof fn different_files_have_no_repeats(files: [File]) {
+  require every file: File { files.count_of(file) <= 1 }
+  claim without_repeats(files) == files
+
+  if files.size > 0 { different_files_have_no_repeats(files[..files.size - 1]) }
 }
 
 // The time to read the files and then get to `to`.

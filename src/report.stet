@@ -63,12 +63,21 @@ fn comparison_lines(plan: Plan) -> List<Text> {
   claim every line in result { line.starts_with("# ") and lines.is_one_line(line) }
 
   rows = [
-    Row { label: count_label(plan.chosen.order.size), cells: ["winding", "reading", "total"] },
+    heading(plan.chosen.order.size),
     comparison_row("# this plan", plan.chosen),
     comparison_row("# address order", plan.by_address),
     comparison_row("# request order", plan.by_request),
   ]
   columns.aligned(rows, cell_count: 3)
+}
+
+fn heading(count: Size) -> Row {
+  claim result.cells.size == 3
+  claim is_comment(result) and is_heading(result.words(), count)
+
+  row = Row { label: count_label(count), cells: ["winding", "reading", "total"] }
+  proof columns.the_words_of_a_short_row(row)
+  row
 }
 
 pub fn count_label(count: Size) -> Text {
