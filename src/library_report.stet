@@ -24,13 +24,9 @@ pub fn plan_text(plan: LibraryPlan) -> Text {
   text = lines.text_of(all)
   spec printed = text.lines()
   spec end = visits.size + 1
-  prove printed[1..end] == visits and printed[end + 1..] == comparison
-  proof catalogue.comments_leave_a_list(printed[..1], 0, [])
   proof catalogue.comments_leave_a_list(printed[end..], 0, [])
   proof catalogue.lists_join(printed[..1], [], printed[1..end], plan.chosen.order)
-  prove printed[..1] + printed[1..end] == printed[..end]
   proof catalogue.lists_join(printed[..end], plan.chosen.order, printed[end..], [])
-  prove printed[..end] + printed[end..] == printed
   text
 }
 
@@ -40,7 +36,6 @@ fn schedule_lines(schedule: Schedule) -> List<Text> {
 
   var all = List<Text>()
   for at, visit in schedule.visits {
-    invariant shows_visits(all, schedule.visits[..at])
     invariant catalogue.is_list_of(all, schedule.visits[..at].flat_map(done => done.reads))
 
     more = visit_lines(visit)

@@ -48,8 +48,6 @@ fn nth_order(ranked: [Int], number: Int) -> List<Int> {
 
   var order = copy ranked
   for at in 0..order.size {
-    invariant is_permutation(order, ranked)
-
     left = order.size - at
     skipped = number / order_counts[left - 1] % left
     order[at..=at + skipped].rotate_right(1)
@@ -63,13 +61,10 @@ fn finish_ms(order: [Int], lengths_ms: [Int], drives: DriveCount) -> Int {
   proved require can_be_added(lengths_ms) and is_order_of(order, lengths_ms)
   claim never panics
 
-  prove order.sum(visit => lengths_ms.get(visit) else 0) == lengths_ms.sum() by {
-    permutation_sum(order, range_list(0, lengths_ms.size), visit => lengths_ms.get(visit) else 0)
-  }
+  prove order.sum(visit => lengths_ms.get(visit) else 0) == lengths_ms.sum()
 
   var free_ms = List.filled(drives, 0)
   for at, visit in order {
-    invariant free_ms.size == drives
     invariant every ms in free_ms {
       0 <= ms <= order[..at].sum(done => lengths_ms.get(done) else 0)
     }

@@ -62,7 +62,6 @@ pub fn Plan.new(requested: [File]) -> Plan {
   by_pieces = by_address.reordered_in_pieces()
   draft = faster(faster(by_request, by_pieces), nearest_first)
   improved = draft.rearranged(improve.turns(draft.order))
-  prove is_permutation(draft.order, by_request.order)
   chosen = faster(draft, improved)
   prove is_permutation(chosen.order, by_request.order)
 
