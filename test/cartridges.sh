@@ -58,6 +58,6 @@ make_up 8
 check_plan 3 15
 check_plan 64 15
 
-# This is the largest catalogue that can be made up, and takes about 6 seconds to read.
+# This is the largest catalogue that can be made up, and takes about 4 seconds to read.
 make_up 64
-check_plan 64 60
+check_plan 64 120

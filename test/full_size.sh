@@ -28,6 +28,9 @@ check_plan() {
 
 "$PROGRAM" catalogue > tape
 
+# Without --cartridges, the made-up tape is what it was before there were labels.
+[ "$(cksum < tape)" = '2403370196 4342696' ]
+
 # This takes about 2 seconds. The limits leave room for a slow or busy machine.
 check_plan 1000 15
 
