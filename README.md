@@ -1,6 +1,6 @@
 # Tape Recall Planner
 
-Orders scattered reads on a simulated serpentine tape, so that the drive winds for minutes and not hours.
+Orders scattered reads on a simulated serpentine tape, so that the drive winds for minutes and not hours. It also plans a recall from several cartridges, on several drives.
 
     stet build -o tmp/tape-recall
 
@@ -23,8 +23,34 @@ Planning takes about two seconds. The plan has a line for each read, with where 
 
 "Winding" is all the time between reads, including wrap changes, reversals and the final rewind.
 
+## Several cartridges
+    tmp/tape-recall catalogue --cartridges 12 > tmp/tapes.tsv
+    tmp/tape-recall sample tmp/tapes.tsv > tmp/wanted.txt
+    tmp/tape-recall plan --drives 4 tmp/tapes.tsv tmp/wanted.txt > tmp/plan.txt
+    tmp/tape-recall replay --drives 4 tmp/tapes.tsv tmp/plan.txt    # 0:22:13.977
+
+That takes about a second to plan. Each visit's reads follow a line that runs from the start of mounting to the end of putting away:
+
+    # name	wrap	offset	hop_ms
+    # ICE006 in drive 1 from 0:00:00.000 to 0:07:59.352
+    neem/core-191/section-093.tif	180	172	2844
+    ...
+
+    # 1,000 files    mounts       winding      reading        finish
+    # this plan          12   1:12:58.508  0:04:58.170   0:22:13.977
+    # address order      12   9:54:04.200  0:04:58.170   2:45:10.696
+    # request order     917  28:22:31.760  0:04:58.170  11:25:31.754
+
+Winding and reading are summed over all drives, with no mounting, putting away or waiting. Address order is by label, and then by address.
+
+A **visit** is a run of consecutive reads on one cartridge. It takes 30 seconds to mount, then the drive's time for those reads with the rewind, and then 20 seconds to put away. Drives are numbered from 1, and begin empty. Visits are handed out in the list's order, each to the drive that's free first, or the lowest-numbered on a tie. If the cartridge is still in another drive, the visit's drive waits until it has been put away. The recall finishes when every cartridge is put away.
+
+`--drives` is 1 by default, and it and `--cartridges` take 1 to 64. A catalogue without labels is one tape that's already mounted, whatever `--drives` says.
+
 ## Your own files
-A **catalogue** has a line for each file: its name, its address and its size in blocks, with tabs between. A **list** has a name on each line, and `-` reads one from standard input. Both skip blank lines, and lines that begin with `#` and a space, so no file can have a name that begins that way.
+A **catalogue** has a line for each file: its name, its address and its size in blocks, with tabs between. A fourth column may give its cartridge's label, which is 1 to 16 ASCII letters and digits. Then every file needs one, no label may be a file's name, and names are still unique across the whole catalogue.
+
+A **list** has a name on each line, and `-` reads one from standard input. Both skip blank lines, and lines that begin with `#` and a space, so no file can have a name that begins that way.
 
 Each name in a list needs its own line: a list is refused if any column after a line's first is exactly the name of another file. Other columns are ignored. A column of nothing but the digits 0 to 9 never counts as a name there, so that a plan or a catalogue is a list too. So if a file's name is all digits and you put it after a tab, it's left out with no message.
 
@@ -51,16 +77,31 @@ A file that's read in the direction the tape is moving needs no reversal if it's
 
 All 104,135 files of the made-up tape take about 7 seconds. Beyond that the time grows with the square of the count, and 400,000 took a minute. That sets in sooner if files overlap: 80,000 at one address took 36 seconds.
 
+With labels, each cartridge that holds a wanted file gets one visit, with the route that its files would get alone (src/library_plan.stet). The visits are ranked longest first, with ties by label in ASCII order. With up to eight, it tries every order, and takes the best-ranked of those that finish soonest. With more, it takes the ranked order, or label order if that's sooner (src/lineup.stet). If request order finishes sooner still, that's the plan.
+
+Reading a catalogue of 64 full cartridges takes about 4 seconds and 2 GB. All 1,248,212 files of twelve cartridges took 84 seconds to plan.
+
 ## What's proved
-**The plan, as it's printed.** For any catalogue and list that are accepted (`plan_output` in src/main.stet):
+**One tape's plan, as it's printed.** For any catalogue without labels and any list that are accepted (`plan_output` in src/main.stet):
 - Read back as a list, the plan has every requested file exactly once, and no other file.
 - Each file's line has its own wrap and offset, and the price of the hop to it.
 - Each row of the comparison has its own order's times. The total is exactly what the simulated drive takes to replay that order, and `replay` prints the drive's time.
 - The drive takes no longer on the plan than on address order, or on request order, with or without its repeats.
 - If a command exits with 0, it printed its whole answer and nothing else. It exits with 3 just when the library reports that a write failed. Both go for help too.
 
+**A plan for several cartridges, as it's printed.** For any catalogue with labels and any list that are accepted, and any number of drives (`library_plan_output` in src/main.stet, and src/library_plan.stet):
+- Read back as a list, the plan has every requested file exactly once, and no other file. Each is under a visit to its own cartridge, with its wrap, its offset and the price of the hop to it.
+- The visits, their drives and times, and the finish are what `replay` works out for that list with as many drives.
+- Each row of the comparison has its own order's mounts, winding, reading and finish.
+- The plan finishes no later than address order, or request order without its repeats.
+- What's said above of exit codes holds here too.
+
+**The library** (src/library.stet), for a plan or any other list:
+- No cartridge is ever in two drives at once, and no drive holds two cartridges.
+- Each visit has the reads, the drive and the times that "Several cartridges" above gives it, and `replay` prints the time when the last is put away.
+
 **The input** (src/catalogue.stet):
-- Each line of a catalogue, other than blanks and comments, gives one file with the name, address and size that it says. There are no other files.
+- Each line of a catalogue, other than blanks and comments, gives one file with the name, address, size and label that it says. There are no other files.
 - Each request in a list leads to the catalogue's file of that name.
 - If a list is accepted, every file whose name fills any column, outside a comment, is among those requested, unless the name is all digits.
 - The text of a catalogue is refused just when it breaks a rule above or in NOTES.md, and that of a list just when it has an unknown name, another file's name after a tab, or a line ending other than LF or CR LF.
@@ -70,15 +111,17 @@ All 104,135 files of the made-up tape take about 7 seconds. Beyond that the time
 **Finishing.**
 - The command never panics, on any input. It can still run out of memory.
 - Parsing the input, planning, wording the plan and replaying always end.
-- Relocating and annealing make at most 10 million tries, and 16,000 more for each file and for the load point. That's about 26 million for a thousand files, which usually take 11 million.
+- For one tape's route, relocating and annealing make at most 10 million tries, and 16,000 more for each file and for the load point. That's about 26 million for a thousand files, which usually take 11 million.
 
 The proofs take Stet's own libraries at their word, as on what a line, a number or a control character is.
 
 ## What's only tested
-- How long planning takes. The proof counts tries and not seconds, and puts no limit on the greedy route's work. Scripts time a thousand files on the made-up tape and on six awkward ones, and time the whole tape.
+- How long planning takes. The proof counts tries and not seconds, and puts no limit on the greedy route's work. Scripts time a thousand files on the made-up tape and on six awkward ones, the whole tape, and a thousand files from 8, 12 and 64 cartridges.
 - That the search finds good routes, with minutes of winding and not hours. Its parts are compared with plain versions, and on 7 files its answer is compared with every possible order.
 - That stretches of neighbouring files wind for at most 10% more than if each were planned as one file. That's tried on four lists from the made-up tape, and on drawn lists of up to a thousand files.
+- That each cartridge gets one visit with the route that it would get alone, unless request order is sooner, and which order the visits go in. For up to six visits, that's compared with a plain version on drawn lengths.
+- That a plan for several cartridges finishes no later than the list does with its repeats.
 - That the plan is the same on every machine, by one plan's checksum, and that ties in address order keep their request order.
-- That the command opens the files that it's given and exits with 0 if they're good, and the wording, line number and exit code of a refusal.
+- That the command opens the files that it's given and exits with 0 if they're good, that `--drives` and `--cartridges` refuse other values, and the wording, line number and exit code of a refusal.
 - The spacing of the comparison's columns.
 - What `catalogue` makes up and prints, and which files `sample` picks.
