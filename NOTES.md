@@ -1,7 +1,7 @@
 # Notes
 
 ## Open questions
-- Is "minutes of winding and not hours" owed for each cartridge, or for the whole recall? I took it as each. A thousand scans from many cartridges wind for hours in all in any order, since each tape has to be wound out and back.
+- A catalogue may have a file whose name ends with `/`, such as `core/` beside `core/a.tif`. Should it be refused? Catalogues aren't to change, so it's accepted, and `core/` in a list is the folder, which holds both. But `replay` would then read `core/a.tif` twice for their plan, against rule 2. So a line that has such a file's name, its wrap, its offset and a number, as a plan's line does, asks for that file alone.
 
 ## Rules that must always hold
 1. Every file that I ask for is in the plan exactly once, and no other file is. It's under its own cartridge.
@@ -11,17 +11,23 @@
 5. A thousand files are planned in a few seconds. If they're scans picked at random, they then take minutes of winding on each cartridge, and not hours.
 6. The same catalogue, list and number of drives always give the same plan, on any machine.
 7. No cartridge is ever in two drives at once, and no drive holds two cartridges.
+8. A folder asks for all of its files, and for no others.
+9. A folder that holds no file is never passed over in silence when I ask for it.
 
 ## Other rules
 - Times include the rewind: each runs from the load point back to the load point.
 - A plan reads a file that's requested twice just once. Request order is then the order of first mentions.
-- "Minutes and not hours" is owed for scans picked at random. Some other lists need hours in any order.
+- "Minutes and not hours" is owed for each cartridge, and for scans picked at random. Some other lists need hours in any order.
 - Up to a thousand files in stretches of 5 to 200 neighbours, with at least half of each stretch wanted, wind for at most 10% more than if each stretch were planned as one file and then read through in address order. That holds however the list is ordered, and a stretch may be split. With cartridges, it holds of each one's route, unless request order becomes the plan.
 - The default sample winds for at most 1% more than 0:27:11.004.
 - Very long lists are accepted, and may be slow.
 - A line that begins with `#` and a space is always a comment, even if it was meant as a file's name.
 - A line with another file's name after a tab is refused as a shared line, even if that file also has a line of its own, or the first column is no file's name.
-- `replay` reads a list exactly as it's written, so a file that's listed twice is read twice.
+- A folder that holds a file is refused after a tab, even if it's also the line's first column. So is a file's name after its own folder.
+- Files that are asked for by name don't count towards the ten million that a list's folders may come to.
+- Finding the files of a thousand folders in twelve full cartridges adds a few seconds at most.
+- `sample` and a catalogue give a name that ends with `/` as it is, so as lists they ask for that folder.
+- `replay` reads a list exactly as it's written, so a file that's asked for twice, by name or by folder, is read twice.
 - Names have to match exactly, including case and spaces. Input has to be UTF-8.
 - Lines end with LF or CR LF. A catalogue or a list with any other line ending, even in a comment, is refused. Those are CR alone, NUL, VT, FF, U+001C to U+001E, U+0085, U+2028 and U+2029.
 - A catalogue or a list of more than 4 GB is refused as unreadable.
