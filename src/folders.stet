@@ -1,0 +1,29 @@
+// Finds the files in all of a list's folders with one pass over the catalogue.
+import ./tape { File }
+
+// For each folder, the positions of its files in the catalogue, from first to last.
+pub type Index = Map<List<u8>, List<Int>>
+
+pub fn index(folders: [Str], by_name: Map<Text, File>) -> Index {
+  proved require folders.size <= tape.most_files
+  proved require every folder in folders { folder.ends_with("/") }
+  claim terminates
+  claim every folder in folders { result.get(folder) == positions_in(folder, by_name.keys()) }
+
+  var found = Index()
+  if folders.is_empty() { return found }
+  for folder in folders { found[copy folder.bytes] = [] }
+  for position in 0..by_name.size { add_file(edit found, by_name.key_at(position), position) }
+  found
+}
+
+// Each slash in the name ends a folder that the file is in.
+fn add_file(edit found: Index, name: [u8], position: Int) {
+  for at, byte in name {
+    if byte == '/' and edit found.get(name[..=at]) is some(positions) { positions.push(position) }
+  }
+}
+
+pub spec fn positions_in(folder: [u8], names: [Text]) -> [Int] {
+  range_list(0, names.size).filter(at => names[at].bytes.starts_with(folder))
+}
