@@ -1,8 +1,9 @@
 // Which files are on which tape, and the two kinds of text that name them.
 //
 // A catalogue has a line for each file: its name, address and size in blocks, and perhaps its
-// cartridge's label, with tabs between. A list has a name on each line. Further columns are
-// ignored, so a plan is a list too, but they may not name another file.
+// cartridge's label, with tabs between. A list has a name or a folder on each line. Further
+// columns are ignored, so a plan is a list too, but they may not name another file.
+import ./folders
 import ./lines as text_lines
 import ./tape { Address, BlockCount, File, Label }
 
@@ -50,6 +51,7 @@ pub table Problem | message: Str {
   label_is_name   | "a cartridge's label is also a file's name"
   shared_line     | "another file is named after a tab, and each name needs its own line"
   unknown_file    | "the catalogue has no file of this name"
+  empty_folder    | "the catalogue has no file in this folder"
 }
 
 pub data BadLine { number: Int, problem: Problem }
@@ -167,42 +169,57 @@ pub fn Catalogue.files(self) -> List<File> {
   @by_name.values()
 }
 
-// Returns the file that each line of a list names, in the list's order.
+// Returns the files that a list asks for, in its order, with a folder's in the catalogue's order.
 pub fn Catalogue.look_up(self, list: Str) -> List<File> {
   claim terminates
 
   // No request is skipped or taken for another.
-  claim if succeeds { result.map(file => file.name) == names_listed(list.lines()) }
+  spec requests = entries(list.lines())
+  claim if succeeds { result == requests.flat_map(line => @asked_for_by(line)) }
   claim if succeeds {
     every file in result { @has(file) }
   }
 
   // Whichever column a file's name stands in, that file is fetched, unless the name is a number.
   claim if succeeds {
-    every line in entries(list.lines()) {
+    every line in requests {
       every name, file in @by_name {
         if line.parts('\t').has(name) and not is_number(name) { result.has(file) }
       }
     }
   }
 
-  // A list is only refused for a name that's unknown, or a line that could hide one.
+  // A list is only refused for a line that finds no file, or one that could hide a request.
   claim succeeds
     == (list.lines().all(line => text_lines.is_one_line(line))
-      and entries(list.lines()).all(line => not @is_shared(line))
-      and names_listed(list.lines()).all(name => @by_name.has(name)))
+      and requests.all(line => not @is_shared(line))
+      and requests.all(line => @asked_for_by(line).size > 0))
 
-  var files = List<File>()
-  for index, line in list.lines() {
-    if has_line_end(line) { fail BadLine { number: index + 1, problem: :stray_line_end } }
+  lines = list.lines()
+  by_folder = folders.index(folders_named(lines), @by_name)
+
+  // No file is copied until the whole list has been accepted.
+  var positions = List<Int>()
+  for index, line in lines {
+    number = index + 1
+    if has_line_end(line) { fail BadLine { number, problem: :stray_line_end } }
     if is_blank_or_comment(line) { continue }
-    if @names_another_file(line) { fail BadLine { number: index + 1, problem: :shared_line } }
+    if @names_another_file(line) { fail BadLine { number, problem: :shared_line } }
     (name, _) = line.cut('\t')
-    file = @by_name.get(name) else fail BadLine { number: index + 1, problem: :unknown_file }
-    files.push(file)
+    if name.ends_with("/") {
+      held = by_folder[name]
+      if held.is_empty() { fail BadLine { number, problem: :empty_folder } }
+      positions.extend(held)
+    } else {
+      positions.push(@by_name.position(name) else fail BadLine { number, problem: :unknown_file })
+    }
   }
 
-  files
+  positions.map(position => @by_name.value_at(position))
+}
+
+fn folders_named(lines: [Str]) -> List<Str> {
+  lines.map(line => line.cut('\t').0).filter(name => name.ends_with("/"))
 }
 
 // A number never counts as a name here, since the columns of a plan or a catalogue could match one.
@@ -349,6 +366,18 @@ spec fn is_skipped(line: [u8]) -> Bool {
 spec fn entries(lines: [Str]) -> [Str] { lines.filter(line => not is_skipped(line)) }
 
 spec fn names_listed(lines: [Str]) -> [Str] { entries(lines).map(line => line.cut('\t').0) }
+
+spec fn Catalogue.asked_for_by(self, line: [u8]) -> [File] {
+  name = line.cut('\t').0
+  if is_folder(name) { return @held_by(name) }
+  if @by_name.get(name) is some(file) { [file] } else { [] }
+}
+
+spec fn is_folder(column: [u8]) -> Bool { column.last() == '/' }
+
+spec fn Catalogue.held_by(self, folder: [u8]) -> [File] {
+  @contents().filter(file => file.name.bytes.starts_with(folder))
+}
 
 // Some column is the name of a file, and not the one that the line begins with.
 spec fn Catalogue.is_shared(self, line: [u8]) -> Bool {

@@ -63,6 +63,39 @@ test "comments and further columns can have any other text" {
   expect names_in("# {note}\ncore a\t{note}\n") == ["core a"]
 }
 
+const cores = """
+  v/1/c\t30\t1
+  v/10/a\t0\t1
+  v/1/a\t20\t1
+  old/v/1/a\t40\t1
+  v/1/raw/b\t10\t1
+  v/1\t50\t1
+  """
+
+fn scans_in(list: Str) -> List<Text> { Catalogue.parse(cores).look_up(list).map(file => file.name) }
+
+test "a folder stands for the files that begin with it, in the catalogue's order" {
+  expect scans_in(each("v/1/", "v/1/\tnote", "# v/\nv/1/\r\n")) == ["v/1/c", "v/1/a", "v/1/raw/b"]
+  expect scans_in("v/1") == ["v/1"]
+}
+
+test "folders and names can be mixed, and can overlap" {
+  expect scans_in("v/1/raw/\nv/1/a\nv/1/\nv/1/raw/")
+    == ["v/1/raw/b", "v/1/a", "v/1/c", "v/1/a", "v/1/raw/b", "v/1/raw/b"]
+}
+
+test "a folder that holds no file is refused, at its line as it was written" {
+  folder = each("V/", " v/", "v /", "v//", "/", "/v/", "1/", "v/*/", "v/1/a/", "./v/")
+  expect scans_in("v/\n\n{folder}\nnothing") fails BadLine { number: 3, problem: :empty_folder }
+}
+
+test "without its last slash, a folder is a file's name" {
+  expect scans_in("v/\n{each("v", "v/10", "v/1/ ")}") fails BadLine {
+    number: 2,
+    problem: :unknown_file,
+  }
+}
+
 fn problem_with(line: Str) -> Problem? {
   _ = Catalogue.parse("first\t0\t1\n{line}") catch bad_line {
     expect bad_line.number == 2

@@ -351,6 +351,101 @@ test "a catalogue with bad labels is refused, with the line's number" with scena
   })
 }
 
+const cores = """
+  vostok/core-1/c.tif\t85000\t200
+  vostok/core-10/a.tif\t40000\t100
+  vostok/core-1/a.tif\t120000\t100
+  law/core-1/a.tif\t62000\t50
+  vostok/core-1/raw/b.tif\t1000\t100
+  old/vostok/core-1/a.tif\t7000\t100
+  vostok/core-1.txt\t9000\t1
+  """
+
+const shelved_cores = """
+  neem/core-7/b.tif\t30000\t50\tICE002
+  neem/core-7/a.tif\t85000\t200\tICE001
+  neem/core-70/a.tif\t5\t5\tICE003
+  neem/core-7/c.tif\t1000\t100\tICE002
+  law/core-1/a.tif\t12000\t100\tICE001
+  """
+
+test "a folder's plan has a line for each of its files" with scenarios {
+  with_tool(() => {
+    write_file("tape", cores)
+    expected = """
+      # name\twrap\toffset\thop_ms
+      vostok/core-1/raw/b.tif\t0\t1000\t2000
+      vostok/core-1/a.tif\t2\t20000\t38300
+      vostok/core-1/c.tif\t1\t15000\t13200
+
+      # 3 files            winding      reading        total
+      # this plan      0:01:26.100  0:00:01.200  0:01:27.300
+      # address order  0:01:31.900  0:00:01.200  0:01:33.100
+      # request order  0:01:37.300  0:00:01.200  0:01:38.500
+
+      """
+    expect run_command("plan tape -", input: "vostok/core-1/\n")
+      == CommandResult { stdout: expected }
+  })
+}
+
+test "a plan reads overlapping folders' files once, and replay each time" with scenarios {
+  with_tool(() => {
+    write_file("tape", cores)
+    list = "vostok/core-1/a.tif\r\nlaw/\trestore/\r\nvostok/core-1/raw/\r\nvostok/core-1/\r\n"
+    expected = """
+      # name\twrap\toffset\thop_ms
+      vostok/core-1/raw/b.tif\t0\t1000\t2000
+      vostok/core-1/a.tif\t2\t20000\t38300
+      law/core-1/a.tif\t1\t38000\t38800
+      vostok/core-1/c.tif\t1\t15000\t45900
+
+      # 4 files            winding      reading        total
+      # this plan      0:02:37.600  0:00:01.350  0:02:38.950
+      # address order  0:03:03.800  0:00:01.350  0:03:05.150
+      # request order  0:03:39.600  0:00:01.350  0:03:40.950
+
+      """
+    expect run_command("plan tape -", input: list) == CommandResult { stdout: expected }
+    expect run_command("replay tape -", input: "vostok/core-1/\nvostok/core-1/a.tif\nvostok/\n")
+      == CommandResult { stdout: "0:05:26.205\n" }
+  })
+}
+
+test "a folder's files can be on any cartridge" with scenarios {
+  with_tool(() => {
+    write_file("tape", shelved_cores)
+    expected = """
+      # name\twrap\toffset\thop_ms
+      # ICE002 in drive 1 from 0:00:00.000 to 0:02:55.350
+      neem/core-7/c.tif\t0\t1000\t2000
+      neem/core-7/b.tif\t0\t30000\t57800
+      # ICE001 in drive 2 from 0:00:00.000 to 0:01:56.300
+      law/core-1/a.tif\t0\t12000\t24000
+      neem/core-7/a.tif\t1\t15000\t8800
+
+      # 4 files        mounts      winding      reading       finish
+      # this plan           2  0:03:10.300  0:00:01.350  0:02:55.350
+      # address order       2  0:03:10.300  0:00:01.350  0:02:55.350
+      # request order       4  0:04:13.100  0:00:01.350  0:04:38.750
+
+      """
+    expect run_command("plan --drives 2 tape -", input: "neem/core-7/\nlaw/core-1/a.tif\n")
+      == CommandResult { stdout: expected }
+  })
+}
+
+test "a folder with no files, or with no last slash, is refused" with scenarios {
+  with_tool(() => {
+    write_file("tape", cores)
+    command = "{each("plan", "replay")} tape -"
+    expect run_command(command, input: "# two cores\nvostok/core-1/\nVostok/core-10/\n")
+      == refusal(1, "standard input, line 3: the catalogue has no file in this folder")
+    expect run_command(command, input: "vostok/\nlaw/core-1\n")
+      == refusal(1, "standard input, line 2: the catalogue has no file of this name")
+  })
+}
+
 test "there can be 1 to 64 drives" with scenarios {
   with_tool(() => {
     ran = run_command(
