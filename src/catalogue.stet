@@ -2,7 +2,8 @@
 //
 // A catalogue has a line for each file: its name, address and size in blocks, and perhaps its
 // cartridge's label, with tabs between. A list has a name or a folder on each line. Further
-// columns are ignored, so a plan is a list too, but they may not name another file.
+// columns are ignored, so a plan is a list too, but they may not name another file, or a folder
+// that holds one.
 import ./folders
 import ./lines as text_lines
 import ./tape { Address, BlockCount, File, Label }
@@ -50,6 +51,7 @@ pub table Problem | message: Str {
   stray_label     | "this file has a cartridge's label, and the first one has none"
   label_is_name   | "a cartridge's label is also a file's name"
   shared_line     | "another file is named after a tab, and each name needs its own line"
+  shared_folder   | "a folder is named after a tab, and each folder needs its own line"
   unknown_file    | "the catalogue has no file of this name"
   empty_folder    | "the catalogue has no file in this folder"
 }
@@ -192,7 +194,7 @@ pub fn Catalogue.look_up(self, list: Str) -> List<File> {
   // A list is only refused for a line that finds no file, or one that could hide a request.
   claim succeeds
     == (list.lines().all(line => text_lines.is_one_line(line))
-      and requests.all(line => not @is_shared(line))
+      and requests.all(line => not @is_shared(line) and not @hides_a_folder(line))
       and requests.all(line => @asked_for_by(line).size > 0))
 
   lines = list.lines()
@@ -205,6 +207,7 @@ pub fn Catalogue.look_up(self, list: Str) -> List<File> {
     if has_line_end(line) { fail BadLine { number, problem: :stray_line_end } }
     if is_blank_or_comment(line) { continue }
     if @names_another_file(line) { fail BadLine { number, problem: :shared_line } }
+    if names_a_later_folder(line, by_folder) { fail BadLine { number, problem: :shared_folder } }
     (name, _) = line.cut('\t')
     if name.ends_with("/") {
       held = by_folder[name]
@@ -219,7 +222,12 @@ pub fn Catalogue.look_up(self, list: Str) -> List<File> {
 }
 
 fn folders_named(lines: [Str]) -> List<Str> {
-  lines.map(line => line.cut('\t').0).filter(name => name.ends_with("/"))
+  lines.flat_map(line => line.split('\t').filter(column => column.ends_with("/")))
+}
+
+fn names_a_later_folder(line: Str, by_folder: folders.Index) -> Bool {
+  columns = line.split('\t').list()
+  columns[1..].any(column => column.ends_with("/") and not by_folder[column].is_empty())
 }
 
 // A number never counts as a name here, since the columns of a plan or a catalogue could match one.
@@ -386,9 +394,14 @@ spec fn Catalogue.is_shared(self, line: [u8]) -> Bool {
   }
 }
 
+// Some column after the first is a folder that holds a file.
+spec fn Catalogue.hides_a_folder(self, line: [u8]) -> Bool {
+  any column in line.parts('\t')[1..] { is_folder(column) and @held_by(column).size > 0 }
+}
+
 // No catalogue could make this a shared line.
 spec fn has_one_name(line: [u8]) -> Bool {
-  every column in line.parts('\t') { column == line.cut('\t').0 or is_number(column) }
+  every column in line.parts('\t')[1..] { is_number(column) }
 }
 
 spec fn is_number(column: [u8]) -> Bool {

@@ -96,6 +96,22 @@ test "without its last slash, a folder is a file's name" {
   }
 }
 
+test "a folder that holds a file can't follow a tab, whatever the line begins with" {
+  line = "{each("v/1/a", "old/", "v/1/", "nothing", "")}\t{each("", "\t", "note\t")}v/1/"
+  expect scans_in("v/\n\n{line}{each("", "\t3")}") fails BadLine {
+    number: 3,
+    problem: :shared_folder,
+  }
+}
+
+test "a file's name can't follow its own folder" {
+  expect scans_in("v/1/\tv/1/a") fails BadLine { number: 1, problem: :shared_line }
+}
+
+test "a folder is ignored after a tab if it holds no file, and in a comment" {
+  expect scans_in("# old\tv/\nold/\trestore/\tV/\t/\tv/ ") == ["old/v/1/a"]
+}
+
 fn problem_with(line: Str) -> Problem? {
   _ = Catalogue.parse("first\t0\t1\n{line}") catch bad_line {
     expect bad_line.number == 2

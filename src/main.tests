@@ -446,6 +446,19 @@ test "a folder with no files, or with no last slash, is refused" with scenarios 
   })
 }
 
+test "a folder after a tab is refused" with scenarios {
+  with_tool(() => {
+    command = "{each("plan", "replay")} tape -"
+    reason = "a folder is named after a tab, and each folder needs its own line"
+    write_file("tape", cores)
+    expect run_command(command, input: "vostok/core-1/\tvostok/core-10/\n")
+      == refusal(1, "standard input, line 1: {reason}")
+    write_file("tape", shelved_cores)
+    expect run_command(command, input: "neem/\n\nneem/core-7/a.tif\tlaw/\n")
+      == refusal(1, "standard input, line 3: {reason}")
+  })
+}
+
 test "there can be 1 to 64 drives" with scenarios {
   with_tool(() => {
     ran = run_command(
