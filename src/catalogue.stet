@@ -10,6 +10,9 @@ import ./tape { Address, BlockCount, File, Label }
 
 const byte_order_mark = "\u{feff}"
 
+// A list's folders may come to this many files, counting repeats.
+const most_folder_files = 10_000_000
+
 pub type Catalogue { by_name: Map<Text, File>, labels: Set<Text> }
   claim every name, file in @by_name { file.name == name and can_be_listed(name) }
   // Every file has a label or none does, and `labels` has just theirs.
@@ -54,6 +57,7 @@ pub table Problem | message: Str {
   shared_folder   | "a folder is named after a tab, and each folder needs its own line"
   unknown_file    | "the catalogue has no file of this name"
   empty_folder    | "the catalogue has no file in this folder"
+  too_many_files  | "the list's folders come to more than ten million files, counting repeats"
 }
 
 pub data BadLine { number: Int, problem: Problem }
@@ -191,17 +195,19 @@ pub fn Catalogue.look_up(self, list: Str) -> List<File> {
     }
   }
 
-  // A list is only refused for a line that finds no file, or one that could hide a request.
+  // A list is only refused for a line that finds no file or could hide a request, or for the size
+  // of its folders.
   claim succeeds
     == (list.lines().all(line => text_lines.is_one_line(line))
       and requests.all(line => not @is_shared(line) and not @hides_a_folder(line))
-      and requests.all(line => @asked_for_by(line).size > 0))
+      and requests.all(line => @asked_for_by(line).size > 0)
+      and requests.sum(line => @folder_size(line)) <= 10_000_000)
 
   lines = list.lines()
   by_folder = folders.index(folders_named(lines), @by_name)
 
   // No file is copied until the whole list has been accepted.
-  var positions = List<Int>()
+  var positions = List<Int>(), folder_files = 0
   for index, line in lines {
     number = index + 1
     if has_line_end(line) { fail BadLine { number, problem: :stray_line_end } }
@@ -212,6 +218,8 @@ pub fn Catalogue.look_up(self, list: Str) -> List<File> {
     if name.ends_with("/") {
       held = by_folder[name]
       if held.is_empty() { fail BadLine { number, problem: :empty_folder } }
+      folder_files += held.size
+      if folder_files > most_folder_files { fail BadLine { number, problem: :too_many_files } }
       positions.extend(held)
     } else {
       positions.push(@by_name.position(name) else fail BadLine { number, problem: :unknown_file })
@@ -379,6 +387,11 @@ spec fn Catalogue.asked_for_by(self, line: [u8]) -> [File] {
   name = line.cut('\t').0
   if is_folder(name) { return @held_by(name) }
   if @by_name.get(name) is some(file) { [file] } else { [] }
+}
+
+spec fn Catalogue.folder_size(self, line: [u8]) -> Int {
+  name = line.cut('\t').0
+  if is_folder(name) { @held_by(name).size } else { 0 }
 }
 
 spec fn is_folder(column: [u8]) -> Bool { column.last() == '/' }

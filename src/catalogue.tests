@@ -112,6 +112,21 @@ test "a folder is ignored after a tab if it holds no file, and in a comment" {
   expect scans_in("# old\tv/\nold/\trestore/\tV/\t/\tv/ ") == ["old/v/1/a"]
 }
 
+// Line 2,003 reaches the limit exactly, since the names on lines 1 and 2,004 don't count.
+test "a list is refused at the line where its folders pass ten million files" {
+  known = Catalogue.parse(List.filled_by(5000, at => "all/{at}/a\t0\t1").join("\n"))
+  list = "all/0/a\n\n# again and again\n{"all/\n".repeat(2000)}all/1/a\n"
+  expect known.look_up("{list}all/7/\nnothing") fails BadLine {
+    number: 2005,
+    problem: :too_many_files,
+  }
+
+  expect known.look_up("{list}nothing\nall/7/") fails BadLine {
+    number: 2005,
+    problem: :unknown_file,
+  }
+}
+
 fn problem_with(line: Str) -> Problem? {
   _ = Catalogue.parse("first\t0\t1\n{line}") catch bad_line {
     expect bad_line.number == 2

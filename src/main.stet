@@ -19,6 +19,9 @@ import ./report
 import ./tape { File }
 import ./tour { Tour }
 
+// A file takes at least a byte to name, so this limit keeps the count of files within theirs.
+const most_input_bytes = 4_000_000_000
+
 // Orders the reads of a tape recall so that the drive spends little time winding.
 type Command =
   // order the listed files, and predict the time
@@ -228,14 +231,13 @@ fn read_list(known: Catalogue, list: cli.FileOrDash) -> List<File> {
   known.look_up(text) catch line { fail bad_line(source, line) }
 }
 
-// A file takes at least a byte to name, so this limit keeps the count of files within theirs.
 fn read_text(take reader: io.Reader, source: Str) -> Text {
-  claim if succeeds { result.size <= tape.most_files }
+  claim if succeeds { result.size <= most_input_bytes }
   claim if succeeds {
     any io.Reader.read_all(_, _) returned bytes { result.bytes == bytes }
   }
 
-  reader.read_all(max_bytes: tape.most_files).into_text()
+  reader.read_all(max_bytes: most_input_bytes).into_text()
     else fail BadInput { message: "{source}: it isn't UTF-8" }
 }
 
