@@ -215,7 +215,7 @@ pub fn Catalogue.look_up(self, list: Str) -> List<File> {
     if @names_another_file(line) { fail BadLine { number, problem: :shared_line } }
     if names_a_later_folder(line, by_folder) { fail BadLine { number, problem: :shared_folder } }
     (name, _) = line.cut('\t')
-    if name.ends_with("/") {
+    if name.ends_with("/") and not @is_plan_line(line) {
       held = by_folder[name]
       if held.is_empty() { fail BadLine { number, problem: :empty_folder } }
       folder_files += held.size
@@ -236,6 +236,16 @@ fn folders_named(lines: [Str]) -> List<Str> {
 fn names_a_later_folder(line: Str, by_folder: folders.Index) -> Bool {
   columns = line.split('\t').list()
   columns[1..].any(column => column.ends_with("/") and not by_folder[column].is_empty())
+}
+
+// A file's name may end with a slash. Its line in a plan mustn't be taken for a folder, or `replay`
+// would make reads that the plan doesn't have.
+fn Catalogue.is_plan_line(self, line: Str) -> Bool {
+  claim result == @shows_a_read(line)
+
+  [name, wrap, offset, hop_ms] = line.split('\t').list() else return false
+  start = (@by_name.get(name) else return false).start()
+  wrap.to_int() == start.wrap and offset.to_int() == start.offset and hop_ms.to_int() is not none
 }
 
 // A number never counts as a name here, since the columns of a plan or a catalogue could match one.
@@ -261,7 +271,9 @@ pub fn catalogue_text(files: [File]) -> Text {
 }
 
 pub fn list_text(files: [File]) -> Text {
-  claim if can_all_be_listed(files) { is_list_of(result.lines(), files) }
+  claim if can_all_be_listed(files) and not files.any(file => is_folder(file.name)) {
+    is_list_of(result.lines(), files)
+  }
 
   text_lines.text_of(files.map(file => file.name))
 }
@@ -269,15 +281,15 @@ pub fn list_text(files: [File]) -> Text {
 // The lines ask for just these files, in this order.
 pub spec fn is_list_of(lines: [Str], files: [File]) -> Bool {
   lines.all(line => text_lines.is_one_line(line))
-    and entries(lines).all(line => has_one_name(line))
-    and names_listed(lines) == files.map(file => file.name)
+    and entries(lines).size == files.size
+    and every at, file in files { asks_for(entries(lines)[at], file) }
 }
 
 pub spec fn can_all_be_listed(files: [File]) -> Bool {
   every file in files { can_be_listed(file.name) }
 }
 
-// Wherever it stands in a list, this name is read as itself.
+// Wherever it stands in a plan, this name is read as itself.
 pub spec fn can_be_listed(name: [u8]) -> Bool {
   text_lines.is_one_line(name)
     and not name.has('\t')
@@ -290,11 +302,13 @@ pub spec fn asks_for(line: [u8], file: File) -> Bool {
     and not is_skipped(line)
     and line.cut('\t').0 == file.name
     and has_one_name(line)
+    and (not is_folder(file.name) or has_place_of(line, file))
 }
 
 pub proof fn columns_of_numbers_are_ignored(file: File, more: Str) {
   require can_be_listed(file.name), text_lines.is_one_line(more)
   require every column in more.parts('\t') { is_number(column) }
+  require has_place_of(file.name.bytes + ['\t'] + more, file)
   claim asks_for(file.name.bytes + ['\t'] + more, file)
 }
 
@@ -381,17 +395,31 @@ spec fn is_skipped(line: [u8]) -> Bool {
 
 spec fn entries(lines: [Str]) -> [Str] { lines.filter(line => not is_skipped(line)) }
 
-spec fn names_listed(lines: [Str]) -> [Str] { entries(lines).map(line => line.cut('\t').0) }
-
 spec fn Catalogue.asked_for_by(self, line: [u8]) -> [File] {
   name = line.cut('\t').0
-  if is_folder(name) { return @held_by(name) }
+  if @asks_for_a_folder(line) { return @held_by(name) }
   if @by_name.get(name) is some(file) { [file] } else { [] }
 }
 
 spec fn Catalogue.folder_size(self, line: [u8]) -> Int {
-  name = line.cut('\t').0
-  if is_folder(name) { @held_by(name).size } else { 0 }
+  if @asks_for_a_folder(line) { @asked_for_by(line).size } else { 0 }
+}
+
+spec fn Catalogue.asks_for_a_folder(self, line: [u8]) -> Bool {
+  is_folder(line.cut('\t').0) and not @shows_a_read(line)
+}
+
+spec fn Catalogue.shows_a_read(self, line: [u8]) -> Bool {
+  @by_name.get(line.cut('\t').0) is some(file) and has_place_of(line, file)
+}
+
+// After the name, the line has what a plan gives: the file's wrap and offset, and a hop's price.
+spec fn has_place_of(line: [u8], file: File) -> Bool {
+  columns = line.parts('\t')
+  columns.size == 4
+    and parsed_int(columns[1]) == file.start().wrap
+    and parsed_int(columns[2]) == file.start().offset
+    and parsed_int(columns[3]) is not none
 }
 
 spec fn is_folder(column: [u8]) -> Bool { column.last() == '/' }

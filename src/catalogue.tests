@@ -112,6 +112,14 @@ test "a folder is ignored after a tab if it holds no file, and in a comment" {
   expect scans_in("# old\tv/\nold/\trestore/\tV/\t/\tv/ ") == ["old/v/1/a"]
 }
 
+test "a name that ends with a slash is a folder, except on its own line of a plan" {
+  known = Catalogue.parse("v/a\t0\t1\nv/\t50007\t1")
+  more =
+    each("", "\t\t\t", "\t50007\t1", "\t0\t49993\t5", "\t1\t7\t5", "\t1\t49993", "\t1\t49993\t")
+  expect known.look_up("v/{more}") == known.files()
+  expect known.look_up("v/\t1\t49993\t5") == known.files()[1..]
+}
+
 // Line 2,003 reaches the limit exactly, since the names on lines 1 and 2,004 don't count.
 test "a list is refused at the line where its folders pass ten million files" {
   known = Catalogue.parse(List.filled_by(5000, at => "all/{at}/a\t0\t1").join("\n"))

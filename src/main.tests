@@ -459,6 +459,20 @@ test "a folder after a tab is refused" with scenarios {
   })
 }
 
+test "a plan replays in its time when a file has its folder's name" with scenarios {
+  with_tool(() => {
+    label = each("", "\tT1")
+    write_file("tape", "core/a\t9000\t10{label}\ncore/\t60000\t10{label}\n")
+    printed = run_command("plan tape -", input: "core/\n").stdout
+    reads = printed.lines().filter(line => line.starts_with("core/"))
+    expect reads.map(line => line.cut('\t').0) == ["core/a", "core/"]
+
+    summary =
+      printed.lines().first_where(line => line.starts_with("# this plan")) else panic("no time")
+    expect summary.ends_with(" {run_command("replay tape -", input: printed).stdout.trim()}")
+  })
+}
+
 test "there can be 1 to 64 drives" with scenarios {
   with_tool(() => {
     ran = run_command(

@@ -53,8 +53,8 @@ fn read_line(head: Spot, file: File) -> Text {
 
   start = file.start()
   details = "{start.wrap}\t{start.offset}\t{cost.hop_ms(head, start)}"
-  proof catalogue.columns_of_numbers_are_ignored(file, details)
   proof parts_join(file.name, '\t', details)
+  proof catalogue.columns_of_numbers_are_ignored(file, details)
   "{file.name}\t{details}"
 }
 
