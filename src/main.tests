@@ -473,6 +473,50 @@ test "a plan replays in its time when a file has its folder's name" with scenari
   })
 }
 
+// Paths made of these are often inside each other, or only begin alike.
+table Part | text: Str {
+  short    | "a"
+  long     | "ab"
+  capital  | "A"
+}
+
+data Scan { top: Part, middle: Part?, place: fixtures.Shelved }
+data Request { scan: u8, depth: Depth }
+type Depth = Int where 1 <= it <= 3
+
+test "a list with folders gets the answer that its files' names get" (
+  drawn: List<Scan>,
+  requests: List<Request>,
+  has_labels: Bool,
+) with scenarios {
+  var files = List<File>()
+  for at, scan in drawn.first_items(12) {
+    file = scan.place.file()
+    name = "{scan.top.text}/{scan.middle.map(part => "{part.text}/") else ""}{at}"
+    files.push(File { ..file, name, cartridge: if has_labels { "T{file.cartridge}" } else { "" } })
+  }
+
+  var list = "", written_out = ""
+  for request in requests.first_items(if files.is_empty() { 0 } else { 8 }) {
+    path = files[Int(request.scan) % files.size].name.split('/').list()
+    wanted = path.first_items(request.depth)
+    list.add("{wanted.join("/")}{if wanted.size < path.size { "/" } else { "" }}\n")
+    for file in files {
+      if file.name.split('/').list().first_items(request.depth) == wanted {
+        written_out.add("{file.name}\n")
+      }
+    }
+  }
+
+  with_tool(() => {
+    write_file("tape", catalogue.catalogue_text(files))
+    for command in ["plan --drives 2 tape -", "replay --drives 2 tape -"] {
+      expect run_command(command, input: list)
+        == CommandResult { stdout: run_command(command, input: written_out).stdout }
+    }
+  })
+}
+
 test "there can be 1 to 64 drives" with scenarios {
   with_tool(() => {
     ran = run_command(
