@@ -4,6 +4,8 @@
 // cartridge's label, with tabs between. A list has a name or a folder on each line. Further
 // columns are ignored, so a plan is a list too, but they may not name another file, or a folder
 // that holds one.
+part look_up_proofs
+
 import ./folders
 import ./lines as text_lines
 import ./tape { Address, BlockCount, File, Label }
@@ -32,12 +34,6 @@ pub spec fn Catalogue.has(self, file: File) -> Bool { @by_name.get(file.name) ==
 
 pub proof fn it_has_just_its_contents(known: Catalogue, file: File) {
   claim known.has(file) == known.contents().has(file)
-}
-
-// A list of a catalogue's files leads back to those files.
-pub proof fn a_list_reads_back(known: Catalogue, files: [File], list: Str) {
-  require is_list_of(list.lines(), files), every file in files { known.has(file) }
-  claim known.look_up(list) == files
 }
 
 pub table Problem | message: Str {
@@ -177,13 +173,20 @@ pub fn Catalogue.files(self) -> List<File> {
 
 // Returns the files that a list asks for, in its order, with a folder's in the catalogue's order.
 pub fn Catalogue.look_up(self, list: Str) -> List<File> {
+  proved require folder_count(list.lines()) <= tape.most_files
   claim terminates
+  claim if succeeds { result.size <= list.size + 10_000_000 }
 
   // No request is skipped or taken for another.
   spec requests = entries(list.lines())
   claim if succeeds { result == requests.flat_map(line => @asked_for_by(line)) }
   claim if succeeds {
     every file in result { @has(file) }
+  }
+
+  // A folder asks for all of its files and no others, and one that holds none isn't passed over.
+  claim if succeeds {
+    has_whole_folders(self, requests, result) and has_no_strays(requests, result)
   }
 
   // Whichever column a file's name stands in, that file is fetched, unless the name is a number.
@@ -199,41 +202,117 @@ pub fn Catalogue.look_up(self, list: Str) -> List<File> {
   // of its folders.
   claim succeeds
     == (list.lines().all(line => text_lines.is_one_line(line))
-      and requests.all(line => not @is_shared(line) and not @hides_a_folder(line))
-      and requests.all(line => @asked_for_by(line).size > 0)
+      and requests.all(line => @is_good_request(line))
       and requests.sum(line => @folder_size(line)) <= 10_000_000)
 
   lines = list.lines()
-  by_folder = folders.index(folders_named(lines), @by_name)
+  by_folder = @index_folders(lines)
 
   // No file is copied until the whole list has been accepted.
   var positions = List<Int>(), folder_files = 0
   for index, line in lines {
+    spec done = entries(lines[..index])
+
+    invariant @are_at(positions, done.flat_map(earlier => @asked_for_by(earlier)))
+    invariant folder_files == done.sum(earlier => @folder_size(earlier))
+    invariant 0 <= folder_files <= most_folder_files and positions.size <= index + folder_files
+    invariant done.all(earlier => @is_good_request(earlier))
+    invariant lines[..index].all(earlier => text_lines.is_one_line(earlier))
+
     number = index + 1
     if has_line_end(line) { fail BadLine { number, problem: :stray_line_end } }
     if is_blank_or_comment(line) { continue }
-    if @names_another_file(line) { fail BadLine { number, problem: :shared_line } }
-    if names_a_later_folder(line, by_folder) { fail BadLine { number, problem: :shared_folder } }
-    (name, _) = line.cut('\t')
-    if name.ends_with("/") and not @is_plan_line(line) {
-      held = by_folder[name]
-      if held.is_empty() { fail BadLine { number, problem: :empty_folder } }
-      folder_files += held.size
-      if folder_files > most_folder_files { fail BadLine { number, problem: :too_many_files } }
-      positions.extend(held)
-    } else {
-      positions.push(@by_name.position(name) else fail BadLine { number, problem: :unknown_file })
+    prove requests == done + [line] + entries(lines[index + 1..])
+    added = @add_request(line, by_folder, edit positions) catch problem {
+      fail BadLine { number, problem }
     }
+
+    folder_files += added
+    if folder_files > most_folder_files { fail BadLine { number, problem: :too_many_files } }
   }
 
-  positions.map(position => @by_name.value_at(position))
+  prove every position in positions { 0 <= position < @by_name.size }
+  files = positions.map(position => @by_name.value_at(position))
+  prove files == requests.flat_map(line => @asked_for_by(line))
+  proof requests_are_met(self, requests, files)
+  files
 }
 
-fn folders_named(lines: [Str]) -> List<Str> {
-  lines.flat_map(line => line.split('\t').filter(column => column.ends_with("/")))
+// Adds the positions of the files that a line asks for. Returns how many came from a folder.
+fn Catalogue.add_request(
+  self,
+  line: Str,
+  by_folder: folders.Index,
+  edit positions: List<Int>,
+) -> Int {
+  proved require @is_indexed(line, by_folder)
+  claim never panics
+  claim succeeds == @is_good_request(line)
+  claim if succeeds {
+    result == @folder_size(line) and 0 <= result <= @by_name.size
+  }
+
+  claim if succeeds {
+    old positions.size <= positions.size <= old positions.size + max(result, 1)
+      and positions[..old positions.size] == old positions
+      and @are_at(positions[old positions.size..], @asked_for_by(line))
+  }
+
+  if @names_another_file(line) { fail Problem.shared_line }
+  if @names_a_later_folder(line, by_folder) { fail Problem.shared_folder }
+  (name, _) = line.cut('\t')
+  if name.ends_with("/") and not @is_plan_line(line) {
+    prove line.parts('\t')[0] == name
+    held = by_folder[name]
+    if held.is_empty() { fail Problem.empty_folder }
+    positions.extend(held)
+    held.size
+  } else {
+    positions.push(@by_name.position(name) else fail Problem.unknown_file)
+    0
+  }
 }
 
-fn names_a_later_folder(line: Str, by_folder: folders.Index) -> Bool {
+fn Catalogue.index_folders(self, lines: [Str]) -> folders.Index {
+  proved require folder_count(lines) <= tape.most_files
+  claim terminates
+  claim every line in entries(lines) { @is_indexed(line, result) }
+
+  var named = List<Str>()
+  for index, line in lines {
+    invariant named.size == folder_count(lines[..index])
+    invariant every folder in named { is_folder(folder) }
+    invariant every earlier in entries(lines[..index]) {
+      every column in earlier.bytes.parts('\t') {
+        if is_folder(column) {
+          any folder in named { folder.bytes == column }
+        }
+      }
+    }
+
+    if not is_blank_or_comment(line) { named.extend(folders_in(line)) }
+  }
+
+  by_folder = folders.index(named, @by_name)
+  prove every folder in named {
+    by_folder.get(folder) is some(positions) and @are_at(positions, @held_by(folder))
+  } by {
+    positions_lead_to_the_files(self, folder, @by_name.size)
+  }
+
+  by_folder
+}
+
+fn folders_in(line: Str) -> List<Str> {
+  claim result == line.parts('\t').filter(column => is_folder(column))
+
+  line.split('\t').list().filter(column => column.ends_with("/"))
+}
+
+fn Catalogue.names_a_later_folder(self, line: Str, by_folder: folders.Index) -> Bool {
+  proved require @is_indexed(line, by_folder)
+  claim result == @hides_a_folder(line)
+
   columns = line.split('\t').list()
   columns[1..].any(column => column.ends_with("/") and not by_folder[column].is_empty())
 }
@@ -245,7 +324,10 @@ fn Catalogue.is_plan_line(self, line: Str) -> Bool {
 
   [name, wrap, offset, hop_ms] = line.split('\t').list() else return false
   start = (@by_name.get(name) else return false).start()
-  wrap.to_int() == start.wrap and offset.to_int() == start.offset and hop_ms.to_int() is not none
+  wrap.to_int() == start.wrap
+    and offset.to_int() == start.offset
+    and hop_ms != ""
+    and is_all_digits(hop_ms)
 }
 
 // A number never counts as a name here, since the columns of a plan or a catalogue could match one.
@@ -395,21 +477,27 @@ spec fn is_skipped(line: [u8]) -> Bool {
 
 spec fn entries(lines: [Str]) -> [Str] { lines.filter(line => not is_skipped(line)) }
 
-spec fn Catalogue.asked_for_by(self, line: [u8]) -> [File] {
+spec fn Catalogue.asked_for_by(self, line: Str) -> [File] {
   name = line.cut('\t').0
   if @asks_for_a_folder(line) { return @held_by(name) }
   if @by_name.get(name) is some(file) { [file] } else { [] }
 }
 
-spec fn Catalogue.folder_size(self, line: [u8]) -> Int {
+spec fn Catalogue.is_good_request(self, line: Str) -> Bool {
+  @asked_for_by(line).size > 0 and not @is_shared(line) and not @hides_a_folder(line)
+}
+
+spec fn Catalogue.folder_size(self, line: Str) -> Int {
+  claim result >= 0
+
   if @asks_for_a_folder(line) { @asked_for_by(line).size } else { 0 }
 }
 
-spec fn Catalogue.asks_for_a_folder(self, line: [u8]) -> Bool {
+spec fn Catalogue.asks_for_a_folder(self, line: Str) -> Bool {
   is_folder(line.cut('\t').0) and not @shows_a_read(line)
 }
 
-spec fn Catalogue.shows_a_read(self, line: [u8]) -> Bool {
+spec fn Catalogue.shows_a_read(self, line: Str) -> Bool {
   @by_name.get(line.cut('\t').0) is some(file) and has_place_of(line, file)
 }
 
@@ -419,13 +507,34 @@ spec fn has_place_of(line: [u8], file: File) -> Bool {
   columns.size == 4
     and parsed_int(columns[1]) == file.start().wrap
     and parsed_int(columns[2]) == file.start().offset
-    and parsed_int(columns[3]) is not none
+    and columns[3] != ""
+    and is_number(columns[3])
 }
 
 spec fn is_folder(column: [u8]) -> Bool { column.last() == '/' }
 
 spec fn Catalogue.held_by(self, folder: [u8]) -> [File] {
   @contents().filter(file => file.name.bytes.starts_with(folder))
+}
+
+spec fn has_whole_folders(known: Catalogue, requests: [Str], files: [File]) -> Bool {
+  every line in requests {
+    folder = line.cut('\t').0
+    if known.asks_for_a_folder(line) {
+      (any file in files { file.name.starts_with(folder) }) and every _, file in known.by_name {
+        if file.name.starts_with(folder) { files.has(file) }
+      }
+    }
+  }
+}
+
+spec fn has_no_strays(requests: [Str], files: [File]) -> Bool {
+  every file in files {
+    any line in requests {
+      asked = line.cut('\t').0
+      file.name == asked or (is_folder(asked) and file.name.starts_with(asked))
+    }
+  }
 }
 
 // Some column is the name of a file, and not the one that the line begins with.

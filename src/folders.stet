@@ -12,18 +12,44 @@ pub fn index(folders: [Str], by_name: Map<Text, File>) -> Index {
 
   var found = Index()
   if folders.is_empty() { return found }
-  for folder in folders { found[copy folder.bytes] = [] }
-  for position in 0..by_name.size { add_file(edit found, by_name.key_at(position), position) }
+  for at, folder in folders {
+    invariant found.size <= at and every earlier in folders[..at] { found.get(earlier) == [] }
+
+    found[copy folder.bytes] = []
+  }
+
+  for position in 0..by_name.size {
+    invariant every folder in folders {
+      found.get(folder) == positions_in(folder, by_name.keys()[..position])
+    }
+
+    add_file(edit found, by_name.key_at(position), position)
+  }
+
   found
 }
 
 // Each slash in the name ends a folder that the file is in.
 fn add_file(edit found: Index, name: [u8], position: Int) {
+  claim every folder, earlier in old found {
+    found.get(folder) == earlier + if is_in(folder, name) { [position] } else { [] }
+  }
+
   for at, byte in name {
+    invariant every folder, earlier in old found {
+      found.get(folder) == earlier + if is_in(folder, name[..at]) { [position] } else { [] }
+    }
+
     if byte == '/' and edit found.get(name[..=at]) is some(positions) { positions.push(position) }
   }
 }
 
+spec fn is_in(folder: [u8], name: [u8]) -> Bool {
+  folder.last() == '/' and name.starts_with(folder)
+}
+
 pub spec fn positions_in(folder: [u8], names: [Text]) -> [Int] {
-  range_list(0, names.size).filter(at => names[at].bytes.starts_with(folder))
+  last = names.last() else return []
+  earlier = positions_in(folder, names[..names.size - 1])
+  if last.bytes.starts_with(folder) { earlier + [names.size - 1] } else { earlier }
 }

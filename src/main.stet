@@ -228,6 +228,7 @@ fn read_list(known: Catalogue, list: cli.FileOrDash) -> List<File> {
 
   source = if list.file() is none { "standard input" } else { list.text() }
   text = read_text(io.reader_or_stdin(list.path()), source)
+  proof catalogue.folders_take_a_byte_each(text)
   known.look_up(text) catch line { fail bad_line(source, line) }
 }
 
