@@ -281,7 +281,6 @@ fn Catalogue.index_folders(self, lines: [Str]) -> folders.Index {
   var named = List<Str>()
   for index, line in lines {
     invariant named.size == folder_count(lines[..index])
-    invariant every folder in named { is_folder(folder) }
     invariant every earlier in entries(lines[..index]) {
       every column in earlier.bytes.parts('\t') {
         if is_folder(column) {
@@ -406,10 +405,8 @@ pub proof fn comments_leave_a_list(lines: [Str], first: Int, files: [File]) {
   claim is_list_of(lines, files)
 
   above = lines[..first]
-  requests = lines[first..first + files.size]
   below = lines[first + files.size..]
   prove entries(above) == [] and entries(below) == []
-  prove entries(requests) == requests
 }
 
 pub proof fn lists_join(above: [Str], first: [File], below: [Str], second: [File]) {

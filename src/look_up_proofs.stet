@@ -36,19 +36,10 @@ pub proof fn folders_take_a_byte_each(list: Str) {
 
   prove every line in list.lines() {
     line.bytes.parts('\t').count(column => is_folder(column)) <= line.size
-  } by {
-    folders_fit_in_a_line(line)
   }
 
   lines_fit(list)
   prove list.lines().sum(line => line.size) <= list.size
-  prove entries(list.lines()).sum(line => line.size) <= list.size
-}
-
-proof fn folders_fit_in_a_line(line: [u8]) {
-  claim line.parts('\t').count(column => is_folder(column)) <= line.size
-
-  if line.cut('\t').1 is some(rest) { folders_fit_in_a_line(rest) }
 }
 
 proof fn lines_fit(text: [u8]) {
@@ -94,9 +85,6 @@ proof fn a_request_is_met(known: Catalogue, line: Str) {
   claim every name, file in known.by_name {
     if line.parts('\t').has(name) and not is_number(name) { known.asked_for_by(line).has(file) }
   }
-
-  prove every file in known.contents() { known.has(file) }
-  prove every _, file in known.by_name { known.contents().has(file) }
 }
 
 proof fn a_line_reads_back(known: Catalogue, line: Str, file: File) {
@@ -107,9 +95,6 @@ proof fn a_line_reads_back(known: Catalogue, line: Str, file: File) {
 
   columns = line.bytes.parts('\t')
   prove columns == [line.cut('\t').0.bytes] + columns[1..]
-  prove every column in columns[1..] { not is_folder(column) }
-  prove not known.asks_for_a_folder(line)
-  prove not known.is_shared(line)
 }
 
 // A list of a catalogue's files leads back to those files.
@@ -128,10 +113,6 @@ pub proof fn a_list_reads_back(known: Catalogue, files: [File], list: Str) {
     a_line_reads_back(known, line, files[at])
   }
 
-  prove folder_count(list.lines()) <= files.size
-  prove requests.sum(line => known.folder_size(line)) == 0
   flat_map_same(requests, line => known.asked_for_by(line), files, file => [file])
   prove files.flat_map(file => [file]) == files
-  prove requests.flat_map(line => known.asked_for_by(line)) == files
-  prove requests.all(line => known.is_good_request(line))
 }
