@@ -50,9 +50,17 @@ A **visit** is a run of consecutive reads on one cartridge. It takes 30 seconds 
 ## Your own files
 A **catalogue** has a line for each file: its name, its address and its size in blocks, with tabs between. A fourth column may give its cartridge's label, which is 1 to 16 ASCII letters and digits. Then every file needs one, no label may be a file's name, and names are still unique across the whole catalogue.
 
-A **list** has a name on each line, and `-` reads one from standard input. Both skip blank lines, and lines that begin with `#` and a space, so no file can have a name that begins that way.
+A **list** has a name or a folder on each line, and `-` reads one from standard input. Both skip blank lines, and lines that begin with `#` and a space, so no file can have a name that begins that way.
 
 Each name in a list needs its own line: a list is refused if any column after a line's first is exactly the name of another file. Other columns are ignored. A column of nothing but the digits 0 to 9 never counts as a name there, so that a plan or a catalogue is a list too. So if a file's name is all digits and you put it after a tab, it's left out with no message.
+
+A first column that ends with `/` is a **folder**, for `plan` and `replay` alike:
+
+    echo vostok/core-01/ | tmp/tape-recall plan tmp/tape.tsv -      # all 400 scans of one core
+
+It stands for every file whose name begins with exactly that text, at any depth and on any cartridge, as if you had written their names in its place in the catalogue's order. There are no wildcards, and case and spaces matter. Folders and names may be mixed, and may overlap. A list is refused, with the line's number, if a folder holds no file, if a later column is a folder that holds one, or if its folders have come to more than ten million files, counting repeats.
+
+If a file's own name ends with `/`, that name is still a folder, which holds the file. The one exception is the file's line in a plan, with its wrap, its offset and a hop's price. That asks for the file alone, so that the plan replays in its printed time.
 
 `catalogue` and `sample` take `--seed N`, and `sample` takes `--count N`. The exit code is 1 for input that's wrong, 2 for a bad command line or an unreadable file, and 3 if the answer or the help couldn't be written. If a pipe's reader goes away, as `head` does, it's 141.
 
@@ -81,6 +89,8 @@ With labels, each cartridge that holds a wanted file gets one visit, with the ro
 
 Reading a catalogue of 64 full cartridges takes about 4 seconds and 2 GB. All 1,248,212 files of twelve cartridges took 84 seconds to plan.
 
+All of a list's folders are found in one pass over the catalogue (src/folders.stet). For a thousand folders in twelve cartridges, that adds about 0.2 seconds, though their 400,000 files then take about 40 seconds to plan. Ten cores take about 7. Replaying ten million files from several cartridges takes about 4 seconds and 3.5 GB.
+
 ## What's proved
 **One tape's plan, as it's printed.** For any catalogue without labels and any list that are accepted (`plan_output` in src/main.stet):
 - Read back as a list, the plan has every requested file exactly once, and no other file.
@@ -102,9 +112,10 @@ Reading a catalogue of 64 full cartridges takes about 4 seconds and 2 GB. All 1,
 
 **The input** (src/catalogue.stet):
 - Each line of a catalogue, other than blanks and comments, gives one file with the name, address, size and label that it says. There are no other files.
-- Each request in a list leads to the catalogue's file of that name.
+- A list gives the files of each of its lines in turn. A name gives the catalogue's file of that name. A folder gives all of its files, in the catalogue's order, and no others.
+- A list that asks for a folder with no files is refused.
 - If a list is accepted, every file whose name fills any column, outside a comment, is among those requested, unless the name is all digits.
-- The text of a catalogue is refused just when it breaks a rule above or in NOTES.md, and that of a list just when it has an unknown name, another file's name after a tab, or a line ending other than LF or CR LF.
+- The text of a catalogue is refused just when it breaks a rule above or in NOTES.md, and that of a list just when it has an unknown name, a folder with no files as a first column, another file's name or a folder that holds a file after a tab, folders that come to more than ten million files, or a line ending other than LF or CR LF.
 
 **The tape** (src/tape.stet, src/cost.stet). The prediction and the drive share the layout and the timings, so these are held to "The tape and the drive" above, with its figures written out again: where each file starts and ends, and what each hop and each read costs.
 
@@ -117,6 +128,7 @@ The proofs take Stet's own libraries at their word, as on what a line, a number 
 
 ## What's only tested
 - How long planning takes. The proof counts tries and not seconds, and puts no limit on the greedy route's work. Scripts time a thousand files on the made-up tape and on six awkward ones, the whole tape, and a thousand files from 8, 12 and 64 cartridges.
+- How long finding folders takes. A script times a thousand of them in twelve cartridges.
 - That the search finds good routes, with minutes of winding and not hours. Its parts are compared with plain versions, and on 7 files its answer is compared with every possible order.
 - That stretches of neighbouring files wind for at most 10% more than if each were planned as one file. That's tried on four lists from the made-up tape, and on drawn lists of up to a thousand files.
 - That each cartridge gets one visit with the route that it would get alone, unless request order is sooner, and which order the visits go in. For up to six visits, that's compared with a plain version on drawn lengths.
