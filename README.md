@@ -97,29 +97,29 @@ All of a list's folders are found in one pass over the catalogue (src/folders.st
 - Each file's line has its own wrap and offset, and the price of the hop to it.
 - Each row of the comparison has its own order's times. The total is exactly what the simulated drive takes to replay that order, and `replay` prints the drive's time.
 - The drive takes no longer on the plan than on address order, or on request order, with or without its repeats.
-- If a command exits with 0, it printed its whole answer and nothing else. It exits with 3 just when the library reports that a write failed. Both go for help too.
 
 **A plan for several cartridges, as it's printed.** For any catalogue with labels and any list that are accepted, and any number of drives (`library_plan_output` in src/main.stet, and src/library_plan.stet):
 - Read back as a list, the plan has every requested file exactly once, and no other file. Each is under a visit to its own cartridge, with its wrap, its offset and the price of the hop to it.
 - The visits, their drives and times, and the finish are what `replay` works out for that list with as many drives.
 - Each row of the comparison has its own order's mounts, winding, reading and finish.
 - The plan finishes no later than address order, or request order without its repeats.
-- What's said above of exit codes holds here too.
 
-**The library** (src/library.stet), for a plan or any other list:
+**Drives and visits** (src/library.stet), for a plan or any other list:
 - No cartridge is ever in two drives at once, and no drive holds two cartridges.
 - Each visit has the reads, the drive and the times that "Several cartridges" above gives it, and `replay` prints the time when the last is put away.
 
-**The input** (src/catalogue.stet):
+**The input** (src/catalogue.stet), once it has been read as UTF-8 text of at most 4 GB:
 - Each line of a catalogue, other than blanks and comments, gives one file with the name, address, size and label that it says. There are no other files.
-- A list gives the files of each of its lines in turn. A name gives the catalogue's file of that name. A folder gives all of its files, in the catalogue's order, and no others.
-- A list that asks for a folder with no files is refused.
+- A catalogue is refused just when it breaks a rule in "Your own files" above or in NOTES.md.
+- A list gives the files of each of its lines in turn. A name gives the catalogue's file of that name. A folder gives all of its files, in the catalogue's order, and no others. But a plan's line for a file whose own name ends with `/` gives just that file.
+- A list is refused if a line's first column is a folder with no files. After a tab or in a comment, such a folder is ignored.
+- A list is also refused for an unknown name as a first column, another file's name after a tab, a folder after a tab that holds a file, folders that come to more than ten million files, or a line ending other than LF or CR LF. Every other list is accepted.
 - If a list is accepted, every file whose name fills any column, outside a comment, is among those requested, unless the name is all digits.
-- The text of a catalogue is refused just when it breaks a rule above or in NOTES.md, and that of a list just when it has an unknown name, a folder with no files as a first column, another file's name or a folder that holds a file after a tab, folders that come to more than ten million files, or a line ending other than LF or CR LF.
 
-**The tape** (src/tape.stet, src/cost.stet). The prediction and the drive share the layout and the timings, so these are held to "The tape and the drive" above, with its figures written out again: where each file starts and ends, and what each hop and each read costs.
+**The tape** (src/tape.stet, src/cost.stet). Each file starts and ends where "The tape and the drive" above puts it, and each hop and each read costs what that section says. That holds for both the prediction and the simulated drive.
 
 **Finishing.**
+- If a command exits with 0, it printed its whole answer and nothing else. It exits with 3 just when it's told that a write failed. Both go for help too.
 - The command never panics, on any input. It can still run out of memory.
 - Parsing the input, planning, wording the plan and replaying always end.
 - For one tape's route, relocating and annealing make at most 10 million tries, and 16,000 more for each file and for the load point. That's about 26 million for a thousand files, which usually take 11 million.
@@ -130,7 +130,7 @@ The proofs take Stet's own libraries at their word, as on what a line, a number 
 - How long planning takes. The proof counts tries and not seconds, and puts no limit on the greedy route's work. Scripts time a thousand files on the made-up tape and on six awkward ones, the whole tape, and a thousand files from 8, 12 and 64 cartridges.
 - How long finding folders takes. A script times a thousand of them in twelve cartridges.
 - That the search finds good routes, with minutes of winding and not hours. Its parts are compared with plain versions, and on 7 files its answer is compared with every possible order.
-- That stretches of neighbouring files wind for at most 10% more than if each were planned as one file. That's tried on four lists from the made-up tape, and on drawn lists of up to a thousand files.
+- That stretches of neighbouring files wind for at most 10% more than if each were planned as one file. That's tried on four lists from the made-up tape, and on drawn lists of up to a thousand files. It doesn't always hold: REVIEWS.md has a list that winds for 20% more.
 - That each cartridge gets one visit with the route that it would get alone, unless request order is sooner, and which order the visits go in. For up to six visits, that's compared with a plain version on drawn lengths.
 - That a plan for several cartridges finishes no later than the list does with its repeats.
 - That the plan is the same on every machine, by one plan's checksum, and that ties in address order keep their request order.
