@@ -30,3 +30,44 @@ These follow the rules as they're written, but could hurt. Each was tried, and e
 - About 10,000 drawn catalogues and lists, through `plan` and `replay`, against a separate model of README.md's rules. They had nested, overlapping and empty folders, odd names, extra columns, CR LF, byte-order marks, files at the ends of wraps and bands, up to 12 cartridges and up to 64 drives. The files, the totals and each refusal's line all agreed. Each plan replayed in its printed time, and none was slower than its list with the repeats.
 - Folders of exactly ten million files (3.4 s and 3.2 GB to replay), and one folder more. A thousand folders in twelve cartridges (0.2 s extra). Routes for 2 to 50 whole cores.
 - A plan piped into `replay`, a link, a folder or a missing file as input, closed input and output, a full disk, and options out of range.
+
+## 2027-01-06, a second look
+One bug, against the same 10% rule as above, but on another kind of list, where it's common and costs minutes. No file was lost or repeated, no time was wrong, and nothing panicked.
+
+### Bug: short stretches that lie a wrap apart wind for up to 38% more than they would as single files
+NOTES.md allows 10% more. Here are a thousand files of 100 blocks, all wanted, in 200 stretches of five that begin every 50,000 blocks:
+
+    awk -v size=100 -v first=0 'BEGIN { for (s = 0; s < 200; s++) { at = first + s * 50000
+      printf "s%d/\t%d\t%d\n", s, at, 5 * size > "tmp/spans"
+      for (i = 0; i < 5; i++) printf "s%d/%d\t%d\t%d\n", s, i, at + i * size, size } }' > tmp/tape
+    tmp/main plan tmp/tape tmp/tape                                              # 0:36:21.000
+    tmp/main plan tmp/spans tmp/spans | cut -f 1 | tmp/main replay tmp/tape -    # 0:30:05.000
+
+- **The right answer** winds for at most 0:27:35.500. Reading takes 0:05:00.000 in any order, so reading each stretch through winds for 0:25:05.000.
+- **The plan** winds for 0:31:21.000, or 25% more. Shuffling the list, or giving the tape a label, didn't change that.
+- **The worst that was seen** has `size=2` and `first=3644`. It winds for 0:29:49.648 against 0:21:38.344, which is eight minutes or 38% more.
+
+It happens with the made-up tape's own scans too. These wind for 0:27:54.068 against 0:24:59.072, or 12% more:
+
+    tmp/main catalogue | awk 'NR > 1 && s < 200 && $2 >= 1000 + s * 50000 { if (!n++) at = $2
+      printf "s%d/%s\t%d\t%d\n", s, $1, $2, $3
+      if (n == 5) { printf "s%d/\t%d\t%d\n", s++, at, $2 + $3 - at > "tmp/spans"; n = 0 } }' > tmp/tape
+    tmp/main plan tmp/tape tmp/tape                                              # 0:32:55.160
+    tmp/main plan tmp/spans tmp/spans | cut -f 1 | tmp/main replay tmp/tape -    # 0:30:00.164
+
+With other sizes, first addresses and 50 to 200 stretches, 24 of 48 lists of the first kind broke the rule. With other first addresses, 7 of 50 of the second kind did. So did 174 stretches of five files of 120 blocks that begin every 60,000, by 14%. But 367 lists that take 5 to 10 of the made-up scans in every 100 to 1,000, such as the tops of the cores, wound for at most 1.1% more.
+
+### For the owner to decide
+Each was tried, and exits with 0 and no warning. The files are those of README.md's first example.
+- **A plan is accepted as a catalogue.** Its wraps become addresses, its offsets sizes, and its hops' prices labels. `plan tmp/plan.txt tmp/wanted.txt` plans 45 hours on 693 cartridges that don't exist. Should a catalogue that begins with a plan's heading be refused?
+- **`replay` doesn't notice a plan that's cut short or stale.** The plan's first 501 lines replay in 0:16:43.858, with half of its files gone. A plan for `vostok/core-01/` also replays against `catalogue --seed 2`, where its wraps and offsets no longer fit.
+- **A plan doesn't remember its drives.** README.md's plan for four drives says 0:22:13.977, and replays in 1:27:56.678 if `--drives 4` is forgotten.
+- **Standard input can be given twice.** `cat tmp/tape.tsv | tmp/main plan /dev/stdin -` prints an empty plan.
+
+### What else was tried
+- The order of visits, against a separate model, on 1,500 drawn lists of 3 to 70 cartridges, half of them with many ties. Every plan had just the order that README.md gives, with each cartridge's route as it would be alone. Request order won in 19.
+- Whether a repeat can make a list finish sooner than its plan, in 300,000 lists on that model alone. None did.
+- A thousand random scans from each of 100 made-up tapes, which wound for 26 to 28 minutes, and 120 crowded or overlapping tapes. None took 4 seconds to plan.
+- 24 shuffled lists that were built from a known route, out and back. No plan wound for 0.5% more than that route.
+- About 10,400 drawn lists of stretches: whole or half wanted, evenly spaced, side by side, and at the ends of wraps and bands. Three broke the 10% rule, and each had over 160 short stretches.
+- Odd numbers in a catalogue, the extremes of `--seed` and `--count`, odd paths, swapped arguments, and a catalogue or a plan joined to itself.
