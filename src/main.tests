@@ -139,6 +139,20 @@ test "bad input is refused, and nothing is printed" with scenarios {
   })
 }
 
+test "a catalogue that's cut short is refused at its last line" with scenarios {
+  with_tool(() => {
+    write_file("tape", "core-1/a.tif\t0\t10\tICE001\ncore-1/b.tif\t10\t10\tICE00")
+    expect run_command("plan tape -", input: "core-1/\n") == cut_short_at(2)
+    write_file("tape", "# name\taddress\tblocks\ncore-1/a.tif\t0\t133\n\n# the second ha")
+    expect run_command("replay tape -", input: "core-1/\n") == cut_short_at(4)
+  })
+}
+
+fn cut_short_at(line_number: Int) -> CommandResult {
+  reason = "the catalogue may have been cut short, since a whole one needs a final line ending"
+  refusal(1, "tape, line {line_number}: {reason}")
+}
+
 // Two of these names are also numbers in the columns of the catalogue and of its plans.
 const scans = "a.tif\t100\t10\nb.tif\t500\t10\nc.tif\t900\t5\n0\t2000\t1\n500\t3000\t1\n"
 
