@@ -70,9 +70,13 @@ pub fn Catalogue.parse(text: Str) -> Catalogue {
       and every at, line in wanted { describes(line, result.contents()[at]) }
   }
 
+  // What's left of a line is never taken for all of it.
+  claim if stops_in_a_line(text) { fails }
+
   // It's refused just when it breaks a rule.
   claim succeeds
-    == (text.lines().all(line => text_lines.is_one_line(line))
+    == (not stops_in_a_line(text)
+      and text.lines().all(line => text_lines.is_one_line(line))
       and wanted.all(line => is_good_entry(line))
       and wanted.all_distinct(line => line.parts('\t')[0])
       and are_well_labelled(wanted))
@@ -473,6 +477,11 @@ spec fn is_skipped(line: [u8]) -> Bool {
 }
 
 spec fn entries(lines: [Str]) -> [Str] { lines.filter(line => not is_skipped(line)) }
+
+// Something follows the last LF, other than a byte-order mark at the very start.
+spec fn stops_in_a_line(text: [u8]) -> Bool {
+  text.last() is some(byte) and byte != '\n' and text != "\u{feff}"
+}
 
 spec fn Catalogue.asked_for_by(self, line: Str) -> [File] {
   name = line.cut('\t').0

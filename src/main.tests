@@ -148,6 +148,28 @@ test "a catalogue that's cut short is refused at its last line" with scenarios {
   })
 }
 
+// Each command that reads a catalogue, asking for nothing that a catalogue could lack.
+const catalogue_readers = ["plan tape -", "replay tape -", "sample --count 0 tape"]
+
+test "wherever a catalogue is cut, it only gets an answer if that's between lines" with scenarios {
+  mark = each("", "\u{feff}")
+  whole = "{mark}# é\r\na\t10\t25\tT1\n \n\r\né\t0\t17\tT22\r\n"
+  command = each(catalogue_readers)
+  with_tool(() => {
+    for size in 0..=whole.size {
+      kept = whole.bytes[..size]
+      write_file("tape", kept)
+      ran = run_command(command, input: "")
+      match kept.utf8() {
+        none => expect ran == refusal(1, "tape: it isn't UTF-8")
+        some(text) if text == "" or text == mark or text.ends_with("\n") =>
+          expect ran.exit_code == 0
+        some(text) => expect ran == cut_short_at(text.count("\n") + 1)
+      }
+    }
+  })
+}
+
 fn cut_short_at(line_number: Int) -> CommandResult {
   reason = "the catalogue may have been cut short, since a whole one needs a final line ending"
   refusal(1, "tape, line {line_number}: {reason}")
