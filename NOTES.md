@@ -30,6 +30,8 @@
 - `replay` reads a list exactly as it's written, so a file that's asked for twice, by name or by folder, is read twice.
 - Names have to match exactly, including case and spaces. Input has to be UTF-8.
 - Lines end with LF or CR LF. A catalogue or a list with any other line ending, even in a comment, is refused. Those are CR alone, NUL, VT, FF, U+001C to U+001E, U+0085, U+2028 and U+2029.
+- A catalogue that's cut in the middle of a character is refused for not being UTF-8, with no line's number.
+- A catalogue of nothing but a byte-order mark is empty.
 - A catalogue or a list of more than 4 GB is refused as unreadable.
 - A catalogue is refused if a name is blank or repeated, has control characters or marks that change the direction of text, or begins with a byte-order mark, or if a file has no blocks or runs past the end of the tape. Files may overlap.
 - A file may run over the end of a wrap. The turn onto the next wrap counts as reading time.

@@ -37,6 +37,7 @@ pub proof fn it_has_just_its_contents(known: Catalogue, file: File) {
 }
 
 pub table Problem | message: Str {
+  cut_short       | "the catalogue may have been cut short: a whole one needs a final line ending"
   stray_line_end  | "a line has to end with LF or CR LF, and not with CR alone, NUL or the like"
   bad_columns     | "expected a name, an address and a size, with tabs between"
   bad_name        | "a name can't be blank or have control characters"
@@ -81,8 +82,12 @@ pub fn Catalogue.parse(text: Str) -> Catalogue {
       and wanted.all_distinct(line => line.parts('\t')[0])
       and are_well_labelled(wanted))
 
-  var known = Catalogue { by_name: Map(), labels: Set() }
   lines = text.lines()
+  if not lines.is_empty() and not text.ends_with("\n") {
+    fail BadLine { number: lines.size, problem: :cut_short }
+  }
+
+  var known = Catalogue { by_name: Map(), labels: Set() }
   for index, line in lines {
     spec done = entries(lines[..index])
 

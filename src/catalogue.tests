@@ -1,4 +1,4 @@
-const sample = "# name\taddress\tblocks\n\ncore a\t0\t10\r\n#12.tif\t10399999\t1"
+const sample = "# name\taddress\tblocks\n\ncore a\t0\t10\r\n#12.tif\t10399999\t1\n"
 
 fn names_in(list: Str) -> List<Text> {
   Catalogue.parse(sample).look_up(list).map(file => file.name)
@@ -30,13 +30,13 @@ test "another file's name can't follow a tab, whatever the line begins with" {
 
 test "a name of nothing but digits only counts in the first column" {
   name = each("7", "007", "99999999999999999999999")
-  known = Catalogue.parse("a\t0\t1\n{name}\t1\t1")
+  known = Catalogue.parse("a\t0\t1\n{name}\t1\t1\n")
   expect known.look_up("a\t{name}\n{name}").map(file => file.address) == [0, 1]
 }
 
 test "a name that's some other kind of number counts in any column" {
   name = each("+7", "-7", "7.0", "7 ", "٧")
-  known = Catalogue.parse("a\t0\t1\n{name}\t1\t1")
+  known = Catalogue.parse("a\t0\t1\n{name}\t1\t1\n")
   expect known.look_up("a\t{name}") fails BadLine { number: 1, problem: :shared_line }
 }
 
@@ -70,6 +70,7 @@ const cores = """
   old/v/1/a\t40\t1
   v/1/raw/b\t10\t1
   v/1\t50\t1
+
   """
 
 fn scans_in(list: Str) -> List<Text> { Catalogue.parse(cores).look_up(list).map(file => file.name) }
@@ -113,7 +114,7 @@ test "a folder is ignored after a tab if it holds no file, and in a comment" {
 }
 
 test "a name that ends with a slash is a folder, except on its own line of a plan" {
-  known = Catalogue.parse("v/a\t0\t1\nv/\t50007\t1")
+  known = Catalogue.parse("v/a\t0\t1\nv/\t50007\t1\n")
   more =
     each("", "\t\t\t", "\t50007\t1", "\t0\t49993\t5", "\t1\t7\t5", "\t1\t49993", "\t1\t49993\t")
   expect known.look_up("v/{more}") == known.files()
@@ -122,7 +123,7 @@ test "a name that ends with a slash is a folder, except on its own line of a pla
 
 // Line 2,003 reaches the limit exactly, since the names on lines 1 and 2,004 don't count.
 test "a list is refused at the line where its folders pass ten million files" {
-  known = Catalogue.parse(List.filled_by(5000, at => "all/{at}/a\t0\t1").join("\n"))
+  known = Catalogue.parse(List.filled_by(5000, at => "all/{at}/a\t0\t1\n").join(""))
   list = "all/0/a\n\n# again and again\n{"all/\n".repeat(2000)}all/1/a\n"
   expect known.look_up("{list}all/7/\nnothing") fails BadLine {
     number: 2005,
@@ -136,7 +137,7 @@ test "a list is refused at the line where its folders pass ten million files" {
 }
 
 fn problem_with(line: Str) -> Problem? {
-  _ = Catalogue.parse("first\t0\t1\n{line}") catch bad_line {
+  _ = Catalogue.parse("first\t0\t1\n{line}\n") catch bad_line {
     expect bad_line.number == 2
     return bad_line.problem
   }
@@ -162,34 +163,39 @@ test "a name can't begin with a byte-order mark" {
 }
 
 test "a catalogue or a list can begin with a byte-order mark" {
-  expect Catalogue.parse("\u{feff}a\t0\t1").look_up("\u{feff}a")
+  expect Catalogue.parse("\u{feff}a\t0\t1\n").look_up("\u{feff}a")
     == [File { name: "a", address: 0, blocks: 1 }]
+}
+
+test "an empty catalogue needs no line ending" {
+  expect Catalogue.parse(each("", "\u{feff}")).files().is_empty()
+  expect Catalogue.parse("\u{feff}\u{feff}") fails BadLine { number: 1, problem: :cut_short }
 }
 
 test "files may share blocks" { expect problem_with("second\t0\t1") is none }
 
 test "a fourth column is the cartridge's label" {
   label = each("T", "7", "ICE001", "0123456789azAZxy")
-  known = Catalogue.parse("a\t0\t1\t{label}\r\nb\t0\t1\tother")
+  known = Catalogue.parse("a\t0\t1\t{label}\r\nb\t0\t1\tother\n")
   expect known.has_labels() and known.files().map(file => file.cartridge) == [label, "other"]
-  expect not Catalogue.parse(each(sample, "", "# a\t0\t1\tT")).has_labels()
+  expect not Catalogue.parse(each(sample, "", "# a\t0\t1\tT\n")).has_labels()
 }
 
 test "a malformed label is refused" {
   label = each("", " ", "T 1", "T1 ", "T-1", "T_1", "é", "٧", "@", "[", "0123456789azAZxyz")
-  expect Catalogue.parse("a\t0\t1\tT\nb\t0\t1\t{label}") fails BadLine {
+  expect Catalogue.parse("a\t0\t1\tT\nb\t0\t1\t{label}\n") fails BadLine {
     number: 2,
     problem: :bad_label,
   }
 }
 
 test "the first line that differs from the first file's in having a label is refused" {
-  expect Catalogue.parse("# a\n\na\t0\t1\tT\nb\t0\t1\nc\t0\t1") fails BadLine {
+  expect Catalogue.parse("# a\n\na\t0\t1\tT\nb\t0\t1\nc\t0\t1\n") fails BadLine {
     number: 4,
     problem: :missing_label,
   }
 
-  expect Catalogue.parse("# a\n\na\t0\t1\nb\t0\t1\tT\nc\t0\t1\tT") fails BadLine {
+  expect Catalogue.parse("# a\n\na\t0\t1\nb\t0\t1\tT\nc\t0\t1\tT\n") fails BadLine {
     number: 4,
     problem: :stray_label,
   }
@@ -198,15 +204,15 @@ test "the first line that differs from the first file's in having a label is ref
 test "a label can't be a file's name, whichever comes first" {
   word = each("INDEX", "7")
   lines = each(
-    "{word}\t0\t1\tT\nb\t0\t1\t{word}",
-    "a\t0\t1\t{word}\n{word}\t0\t1\tT",
-    "a\t0\t1\tT\n{word}\t0\t1\t{word}",
+    "{word}\t0\t1\tT\nb\t0\t1\t{word}\n",
+    "a\t0\t1\t{word}\n{word}\t0\t1\tT\n",
+    "a\t0\t1\tT\n{word}\t0\t1\t{word}\n",
   )
   expect Catalogue.parse(lines) fails BadLine { number: 2, problem: :label_is_name }
 }
 
 test "names are unique across cartridges" {
-  expect Catalogue.parse("a\t0\t1\tT1\na\t0\t1\tT2") fails BadLine {
+  expect Catalogue.parse("a\t0\t1\tT1\na\t0\t1\tT2\n") fails BadLine {
     number: 2,
     problem: :repeated_name,
   }

@@ -171,7 +171,7 @@ test "wherever a catalogue is cut, it only gets an answer if that's between line
 }
 
 fn cut_short_at(line_number: Int) -> CommandResult {
-  reason = "the catalogue may have been cut short, since a whole one needs a final line ending"
+  reason = "the catalogue may have been cut short: a whole one needs a final line ending"
   refusal(1, "tape, line {line_number}: {reason}")
 }
 
@@ -220,6 +220,7 @@ const archive = """
   d.tif\t1000\t100\tICE002
   e.tif\t30000\t50\tICE002
   f.tif\t5\t5\tICE003
+
   """
 
 test "each cartridge gets one visit, and there's one drive by default" with scenarios {
@@ -253,6 +254,7 @@ test "visits that tie go by label, each to the lowest-numbered free drive" with 
       q.tif\t4000\t100\tB9
       r.tif\t4000\t100\tB10
       s.tif\t100\t100\tA1
+
       """
     write_file("tape", tapes)
     expected = """
@@ -285,6 +287,7 @@ test "visits go in the order that finishes soonest" with scenarios {
       c.tif\t30000\t1000\tT3
       d.tif\t15000\t1000\tT4
       e.tif\t15000\t1000\tT5
+
       """
     write_file("tape", tapes)
     expected = """
@@ -318,6 +321,7 @@ test "request order is the plan if a second visit makes it sooner" with scenario
       a2.tar\t100000\t100000\tA
       b.tar\t0\t200000\tB
       c.tar\t0\t200000\tC
+
       """
     write_file("tape", tapes)
     expected = """
@@ -395,6 +399,7 @@ const cores = """
   vostok/core-1/raw/b.tif\t1000\t100
   old/vostok/core-1/a.tif\t7000\t100
   vostok/core-1.txt\t9000\t1
+
   """
 
 const shelved_cores = """
@@ -403,6 +408,7 @@ const shelved_cores = """
   neem/core-70/a.tif\t5\t5\tICE003
   neem/core-7/c.tif\t1000\t100\tICE002
   law/core-1/a.tif\t12000\t100\tICE001
+
   """
 
 test "a folder's plan has a line for each of its files" with scenarios {
