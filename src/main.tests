@@ -175,6 +175,37 @@ fn cut_short_at(line_number: Int) -> CommandResult {
   refusal(1, "tape, line {line_number}: {reason}")
 }
 
+const plan_for_two_scans = """
+  # name\twrap\toffset\thop_ms
+  a.tif\t0\t100\t200
+  b.tif\t0\t500\t780
+
+  # 2 files            winding      reading        total
+  # this plan      0:00:07.000  0:00:00.060  0:00:07.060
+  # address order  0:00:07.000  0:00:00.060  0:00:07.060
+  # request order  0:00:12.040  0:00:00.060  0:00:12.100
+
+  """
+
+const not_a_catalogue = "tape, line 1: this is a plan, and not a catalogue"
+
+test "a plan is refused as a catalogue" with scenarios {
+  with_tool(() => {
+    saved = plan_for_two_scans.replace("\n", each("\n", "\r\n"))
+    write_file("tape", "{each("", "\u{feff}")}{saved}")
+    command = each("plan tape -", "replay tape -", "sample --count 1 tape")
+    expect run_command(command, input: "b.tif\na.tif\n") == refusal(1, not_a_catalogue)
+  })
+}
+
+test "after a catalogue's first line, a plan's heading is a comment" with scenarios {
+  with_tool(() => {
+    write_file("tape", "a.tif\t100\t10\r\n# name\twrap\toffset\thop_ms\r\nb.tif\t500\t10\r\n")
+    expect run_command("plan tape -", input: "b.tif\na.tif")
+      == CommandResult { stdout: plan_for_two_scans }
+  })
+}
+
 // Two of these names are also numbers in the columns of the catalogue and of its plans.
 const scans = "a.tif\t100\t10\nb.tif\t500\t10\nc.tif\t900\t5\n0\t2000\t1\n500\t3000\t1\n"
 
@@ -195,19 +226,8 @@ test "comments, numbers and other columns aren't taken for names" with scenarios
   with_tool(() => {
     write_file("tape", scans)
     list = "b.tif\tb.tif\n# a.tif\tc.tif\na.tif\tnewer than c.tif\tC.TIF\t\n"
-    expected = """
-      # name\twrap\toffset\thop_ms
-      a.tif\t0\t100\t200
-      b.tif\t0\t500\t780
-
-      # 2 files            winding      reading        total
-      # this plan      0:00:07.000  0:00:00.060  0:00:07.060
-      # address order  0:00:07.000  0:00:00.060  0:00:07.060
-      # request order  0:00:12.040  0:00:00.060  0:00:12.100
-
-      """
-    expect run_command("plan tape -", input: list) == CommandResult { stdout: expected }
-    expect run_command("replay tape -", input: expected)
+    expect run_command("plan tape -", input: list) == CommandResult { stdout: plan_for_two_scans }
+    expect run_command("replay tape -", input: plan_for_two_scans)
       == CommandResult { stdout: "0:00:07.060\n" }
     expect run_command("replay tape tape") == CommandResult { stdout: "0:00:17.031\n" }
   })
