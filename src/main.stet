@@ -160,6 +160,9 @@ fn plan_output(known: Catalogue, requested: [File]) -> Text {
   claim known.look_up(result) returns order
     and keeps_the_rules(result.lines(), order, requested, Plan.new(requested).by_address.order)
 
+  // It can't be mistaken for a catalogue.
+  claim if result.size <= most_input_bytes { Catalogue.parse(result) fails }
+
   planned = Plan.new(requested)
   text = report.plan_text(planned)
   proof catalogue.a_list_reads_back(known, planned.chosen.order, text)
@@ -193,6 +196,9 @@ fn library_plan_output(known: Catalogue, requested: [File], drives: DriveCount) 
   spec made = LibraryPlan.new(requested, drives)
   claim library_report.shows_plan(result.lines(), made)
   claim known.look_up(result) returns order and library.replay(order, drives) == made.chosen
+
+  // It can't be mistaken for a catalogue.
+  claim if result.size <= most_input_bytes { Catalogue.parse(result) fails }
 
   planned = LibraryPlan.new(requested, drives)
   text = library_report.plan_text(planned)
