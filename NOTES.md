@@ -13,6 +13,7 @@
 7. No cartridge is ever in two drives at once, and no drive holds two cartridges.
 8. A folder asks for all of its files, and for no others.
 9. A folder that holds no file is never passed over in silence when I ask for it.
+10. A catalogue that stops in the middle of a line, or begins as a plan does, never gives an answer.
 
 ## Other rules
 - Times include the rewind: each runs from the load point back to the load point.

@@ -52,6 +52,8 @@ A **catalogue** has a line for each file: its name, its address and its size in 
 
 A catalogue's last line needs a line ending, even if it's blank or a comment. Without one, the catalogue may have been cut short, and is refused. A cut exactly between two lines can't be seen, so a folder then lacks the files that were lost, with no message. An empty catalogue is accepted, and a list needs no final line ending.
 
+A plan's lines can look like a catalogue's, so a catalogue is refused if its first line is exactly a plan's heading, apart from a byte-order mark and the line ending. On a later line, that heading is a comment. A plan without its heading isn't recognised.
+
 A **list** has a name or a folder on each line, and `-` reads one from standard input. Both skip blank lines, and lines that begin with `#` and a space, so no file can have a name that begins that way.
 
 Each name in a list needs its own line: a list is refused if any column after a line's first is exactly the name of another file. Other columns are ignored. A column of nothing but the digits 0 to 9 never counts as a name there, so that a plan or a catalogue is a list too. So if a file's name is all digits and you put it after a tab, it's left out with no message.
@@ -112,7 +114,7 @@ All of a list's folders are found in one pass over the catalogue (src/folders.st
 
 **The input** (src/catalogue.stet), once it has been read as UTF-8 text of at most 4 GB:
 - Each line of a catalogue, other than blanks and comments, gives one file with the name, address, size and label that it says. There are no other files.
-- A catalogue is refused just when it breaks a rule in "Your own files" above or in NOTES.md. So one that stops in the middle of a line is never accepted.
+- A catalogue is refused just when it breaks a rule in "Your own files" above or in NOTES.md. So one that stops in the middle of a line is never accepted, and nor is any plan as it was printed.
 - A list gives the files of each of its lines in turn. A name gives the catalogue's file of that name. A folder gives all of its files, in the catalogue's order, and no others. But a plan's line for a file whose own name ends with `/` gives just that file.
 - A list is refused if a line's first column is a folder with no files. After a tab or in a comment, such a folder is ignored.
 - A list is also refused for an unknown name as a first column, another file's name after a tab, a folder after a tab that holds a file, folders that come to more than ten million files, or a line ending other than LF or CR LF. Every other list is accepted.

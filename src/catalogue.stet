@@ -12,6 +12,9 @@ import ./tape { Address, BlockCount, File, Label }
 
 const byte_order_mark = "\u{feff}"
 
+// Every plan begins with this line, and no catalogue may.
+pub const plan_heading = "# name\twrap\toffset\thop_ms"
+
 // A list's folders may come to this many files, counting repeats.
 const most_folder_files = 10_000_000
 
@@ -37,6 +40,7 @@ pub proof fn it_has_just_its_contents(known: Catalogue, file: File) {
 }
 
 pub table Problem | message: Str {
+  is_a_plan       | "this is a plan, and not a catalogue"
   cut_short       | "the catalogue may have been cut short: a whole one needs a final line ending"
   stray_line_end  | "a line has to end with LF or CR LF, and not with CR alone, NUL or the like"
   bad_columns     | "expected a name, an address and a size, with tabs between"
@@ -77,12 +81,14 @@ pub fn Catalogue.parse(text: Str) -> Catalogue {
   // It's refused just when it breaks a rule.
   claim succeeds
     == (not stops_in_a_line(text)
+      and not begins_as_a_plan(text.lines())
       and text.lines().all(line => text_lines.is_one_line(line))
       and wanted.all(line => is_good_entry(line))
       and wanted.all_distinct(line => line.parts('\t')[0])
       and are_well_labelled(wanted))
 
   lines = text.lines()
+  if lines.first() == plan_heading { fail BadLine { number: 1, problem: :is_a_plan } }
   if not lines.is_empty() and not text.ends_with("\n") {
     fail BadLine { number: lines.size, problem: :cut_short }
   }
@@ -486,6 +492,10 @@ spec fn entries(lines: [Str]) -> [Str] { lines.filter(line => not is_skipped(lin
 // Something follows the last LF, other than a byte-order mark at the very start.
 spec fn stops_in_a_line(text: [u8]) -> Bool {
   text.last() is some(byte) and byte != '\n' and text != "\u{feff}"
+}
+
+spec fn begins_as_a_plan(lines: [Str]) -> Bool {
+  lines.size > 0 and lines[0] == "# name\twrap\toffset\thop_ms"
 }
 
 spec fn Catalogue.asked_for_by(self, line: Str) -> [File] {

@@ -172,6 +172,11 @@ test "an empty catalogue needs no line ending" {
   expect Catalogue.parse("\u{feff}\u{feff}") fails BadLine { number: 1, problem: :cut_short }
 }
 
+test "a first line that's only like a plan's heading is a comment" {
+  line = each("{plan_heading} ", "{plan_heading}\tnote", "# name\twrap\toffset", "\n{plan_heading}")
+  expect Catalogue.parse("{line}\na\t0\t1\n").files().size == 1
+}
+
 test "files may share blocks" { expect problem_with("second\t0\t1") is none }
 
 test "a fourth column is the cartridge's label" {

@@ -16,7 +16,7 @@ pub fn plan_text(plan: LibraryPlan) -> Text {
 
   visits = schedule_lines(plan.chosen)
   comparison = comparison_lines(plan)
-  var all: List<Text> = [report.reads_heading]
+  var all: List<Text> = [catalogue.plan_heading]
   all.extend(visits)
   all.push("")
   all.extend(comparison)

@@ -7,8 +7,6 @@ import ./lines
 import ./plan { Plan, Route }
 import ./tape { File, Spot }
 
-pub const reads_heading = "# name\twrap\toffset\thop_ms"
-
 // All but the files' lines are comments, so the whole text can be given to `replay`.
 pub fn plan_text(plan: Plan) -> Text {
   proved require catalogue.can_all_be_listed(plan.chosen.order)
@@ -17,7 +15,7 @@ pub fn plan_text(plan: Plan) -> Text {
 
   reads = read_lines(plan.chosen.order)
   comparison = comparison_lines(plan)
-  var all: List<Text> = [reads_heading]
+  var all: List<Text> = [catalogue.plan_heading]
   all.extend(reads)
   all.push("")
   all.extend(comparison)
