@@ -535,6 +535,26 @@ test "a plan replays in its time when a file has its folder's name" with scenari
   })
 }
 
+test "a plan's line asks for its file alone, even with notes after it" with scenarios {
+  with_tool(() => {
+    write_file("tape", "core/\t0\t10\ncore/a\t100\t7\n")
+    noted = """
+      # name\twrap\toffset\thop_ms
+      core/\t0\t0\t0\tchecked
+      core/a\t0\t100\t180\tchecked
+
+      # 2 files            winding      reading        total
+      # this plan      0:00:05.394  0:00:00.051  0:00:05.445
+      # address order  0:00:05.394  0:00:00.051  0:00:05.445
+      # request order  0:00:05.394  0:00:00.051  0:00:05.445
+
+      """
+    expect run_command("replay tape -", input: noted) == CommandResult { stdout: "0:00:05.445\n" }
+    list = "core/\t0\t0\t0\tchecked\tfor the paper\ncore/\tchecked\n"
+    expect run_command("replay tape -", input: list) == CommandResult { stdout: "0:00:10.495\n" }
+  })
+}
+
 // Paths made of these are often inside each other, or only begin alike.
 table Part | text: Str {
   short    | "a"
