@@ -116,3 +116,18 @@ pub proof fn a_list_reads_back(known: Catalogue, files: [File], list: Str) {
   flat_map_same(requests, line => known.asked_for_by(line), files, file => [file])
   prove files.flat_map(file => [file]) == files
 }
+
+// Every plan is a list of its files. With notes after any of its lines' last columns, it's either
+// refused or leads to the same reads, and so to the same time.
+pub proof fn notes_change_no_read(known: Catalogue, files: [File], list: Str, noted: Str) {
+  require is_list_of(list.lines(), files), every file in files { known.has(file) }
+  require adds_only_notes(entries(noted.lines()), entries(list.lines()))
+  require folder_count(noted.lines()) <= tape.most_files
+  claim if known.look_up(noted) returns reads { reads == files }
+}
+
+spec fn adds_only_notes(noted: [Str], lines: [Str]) -> Bool {
+  noted.size == lines.size and every at, line in lines {
+    noted[at] == line or noted[at].bytes.starts_with(line.bytes + ['\t'])
+  }
+}
