@@ -1,7 +1,7 @@
 # Notes
 
 ## Open questions
-- A catalogue may have a file whose name ends with `/`, such as `core/` beside `core/a.tif`. Should it be refused? Catalogues aren't to change, so it's accepted, and `core/` in a list is the folder, which holds both. But `replay` would then read `core/a.tif` twice for their plan, against rule 2. So a line that has such a file's name, its wrap, its offset and a number, as a plan's line does, asks for that file alone.
+None.
 
 ## Rules that must always hold
 1. Every file that I ask for is in the plan exactly once, and no other file is. It's under its own cartridge.
@@ -14,6 +14,7 @@
 8. A folder asks for all of its files, and for no others.
 9. A folder that holds no file is never passed over in silence when I ask for it.
 10. A catalogue that stops in the middle of a line, or begins as a plan does, never gives an answer.
+11. Notes after a plan's last column never change the time that `replay` gives for it.
 
 ## Other rules
 - Times include the rewind: each runs from the load point back to the load point.
@@ -25,6 +26,7 @@
 - A line that begins with `#` and a space is always a comment, even if it was meant as a file's name.
 - A line with another file's name after a tab is refused as a shared line, even if that file also has a line of its own, or the first column is no file's name.
 - A folder that holds a file is refused after a tab, even if it's also the line's first column. So is a file's name after its own folder.
+- A note after a tab on a plan's blank line is refused, as a request with no name.
 - Files that are asked for by name don't count towards the ten million that a list's folders may come to.
 - Finding the files of a thousand folders in twelve full cartridges adds a few seconds at most.
 - `sample` and a catalogue give a name that ends with `/` as it is, so as lists they ask for that folder.

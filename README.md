@@ -64,7 +64,7 @@ A first column that ends with `/` is a **folder**, for `plan` and `replay` alike
 
 It stands for every file whose name begins with exactly that text, at any depth and on any cartridge, as if you had written their names in its place in the catalogue's order. There are no wildcards, and case and spaces matter. Folders and names may be mixed, and may overlap. A list is refused, with the line's number, if a folder holds no file, if a later column is a folder that holds one, or if its folders have come to more than ten million files, counting repeats.
 
-If a file's own name ends with `/`, that name is still a folder, which holds the file. The one exception is the file's line in a plan, with its wrap, its offset and a hop's price. That asks for the file alone, so that the plan replays in its printed time.
+If a file's own name ends with `/`, that name is still a folder, which holds the file. The one exception is the file's line in a plan, with its wrap, its offset and a hop's price. That asks for the file alone, however many columns of notes follow, so that the plan replays in its printed time. Those columns are checked as in any list.
 
 `catalogue` and `sample` take `--seed N`, and `sample` takes `--count N`. The exit code is 1 for input that's wrong, 2 for a bad command line or an unreadable file, and 3 if the answer or the help couldn't be written. If a pipe's reader goes away, as `head` does, it's 141.
 
@@ -116,6 +116,7 @@ All of a list's folders are found in one pass over the catalogue (src/folders.st
 - Each line of a catalogue, other than blanks and comments, gives one file with the name, address, size and label that it says. There are no other files.
 - A catalogue is refused just when it breaks a rule in "Your own files" above or in NOTES.md. So one that stops in the middle of a line is never accepted, and nor is any plan as it was printed.
 - A list gives the files of each of its lines in turn. A name gives the catalogue's file of that name. A folder gives all of its files, in the catalogue's order, and no others. But a plan's line for a file whose own name ends with `/` gives just that file.
+- A plan with notes after the last column of any of its files' lines gives the same reads in the same order, unless it's refused as below.
 - A list is refused if a line's first column is a folder with no files. After a tab or in a comment, such a folder is ignored.
 - A list is also refused for an unknown name as a first column, another file's name after a tab, a folder after a tab that holds a file, folders that come to more than ten million files, or a line ending other than LF or CR LF. Every other list is accepted.
 - If a list is accepted, every file whose name fills any column, outside a comment, is among those requested, unless the name is all digits.

@@ -336,7 +336,7 @@ fn Catalogue.names_a_later_folder(self, line: Str, by_folder: folders.Index) -> 
 fn Catalogue.is_plan_line(self, line: Str) -> Bool {
   claim result == @shows_a_read(line)
 
-  [name, wrap, offset, hop_ms] = line.split('\t').list() else return false
+  [name, wrap, offset, hop_ms, ..] = line.split('\t').list() else return false
   start = (@by_name.get(name) else return false).start()
   wrap.to_int() == start.wrap
     and offset.to_int() == start.offset
@@ -523,9 +523,10 @@ spec fn Catalogue.shows_a_read(self, line: Str) -> Bool {
 }
 
 // After the name, the line has what a plan gives: the file's wrap and offset, and a hop's price.
+// Any further columns are notes.
 spec fn has_place_of(line: [u8], file: File) -> Bool {
   columns = line.parts('\t')
-  columns.size == 4
+  columns.size >= 4
     and parsed_int(columns[1]) == file.start().wrap
     and parsed_int(columns[2]) == file.start().offset
     and columns[3] != ""

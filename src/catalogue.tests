@@ -121,6 +121,14 @@ test "a name that ends with a slash is a folder, except on its own line of a pla
   expect known.look_up("v/\t1\t49993\t5") == known.files()[1..]
 }
 
+test "the notes on a plan's line are checked as in any list" {
+  known = Catalogue.parse("v/a\t0\t1\nv/\t50007\t1\n")
+  line = "v/\t1\t49993\t5\t{each("", "\t", "note\t")}"
+  expect known.look_up("{line}{each("", "note", "7", "old/")}") == known.files()[1..]
+  expect known.look_up("{line}v/a") fails BadLine { number: 1, problem: :shared_line }
+  expect known.look_up("{line}v/") fails BadLine { number: 1, problem: :shared_folder }
+}
+
 // Line 2,003 reaches the limit exactly, since the names on lines 1 and 2,004 don't count.
 test "a list is refused at the line where its folders pass ten million files" {
   known = Catalogue.parse(List.filled_by(5000, at => "all/{at}/a\t0\t1\n").join(""))

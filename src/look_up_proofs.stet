@@ -124,6 +124,26 @@ pub proof fn notes_change_no_read(known: Catalogue, files: [File], list: Str, no
   require adds_only_notes(entries(noted.lines()), entries(list.lines()))
   require folder_count(noted.lines()) <= tape.most_files
   claim if known.look_up(noted) returns reads { reads == files }
+
+  requests = entries(noted.lines())
+  prove every at, line in requests { known.asked_for_by(line) == [files[at]] } by {
+    a_noted_line_reads_back(known, entries(list.lines())[at], line, files[at])
+  }
+
+  flat_map_same(requests, line => known.asked_for_by(line), files, file => [file])
+  prove files.flat_map(file => [file]) == files
+}
+
+proof fn a_noted_line_reads_back(known: Catalogue, line: Str, noted: Str, file: File) {
+  require known.has(file), asks_for(line, file)
+  require noted == line or noted.bytes.starts_with(line.bytes + ['\t'])
+  claim known.asked_for_by(noted) == [file]
+
+  if noted != line {
+    notes = noted.bytes[line.size + 1..]
+    prove noted.bytes == line.bytes + ['\t'] + notes
+    parts_join(line, '\t', notes)
+  }
 }
 
 spec fn adds_only_notes(noted: [Str], lines: [Str]) -> Bool {
