@@ -474,6 +474,21 @@ test "a plan reads overlapping folders' files once, and replay each time" with s
   })
 }
 
+test "replay reads each folder's stretch through" with scenarios {
+  var text = ""
+  for at, (address, count) in [(209_000, 13), (240_000, 23), (302_000, 20), (365_000, 19)] {
+    for file in 0..count {
+      text.add("s{at + 1}/{file}\t{address + 2000 * file}\t2000\n")
+    }
+  }
+
+  with_tool(() => {
+    write_file("tape", text)
+    expect run_command("replay tape -", input: "s3/\ns2/\ns1/\ns4/\n")
+      == CommandResult { stdout: "0:08:17.500\n" }
+  })
+}
+
 test "a folder's files can be on any cartridge" with scenarios {
   with_tool(() => {
     write_file("tape", shelved_cores)

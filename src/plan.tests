@@ -63,6 +63,20 @@ test "four stretches of files with gaps are read in the best order" {
   expect order == stretches_at([207_000, 176_000, 379_000, 289_000], 9, 20)
 }
 
+// `count` files of `blocks` each, with no gaps between them.
+fn stretch_at(address: Int, count: Size, blocks: tape.BlockCount) -> List<File> {
+  List.filled_by(count, at => file_at(address + at * blocks, blocks))
+}
+
+test "four stretches of large files wind for at most 10% more than they need" {
+  (blocks, stretches, most_ms) = each(
+    (2000, [(209_000, 13), (240_000, 23), (302_000, 20), (365_000, 19)], 48_950),
+    (3000, [(39_000, 19), (102_000, 18), (165_000, 11), (206_000, 10)], 43_450),
+  )
+  requested = stretches.flat_map(((address, count)) => stretch_at(address, count, blocks))
+  expect winding_ms(Plan.new(requested).chosen.order) <= most_ms
+}
+
 test "a stretch is split where that saves time" {
   (first, second) = (file_at(130_000, 20_000), file_at(150_000, 20_000))
   (b, c) = (file_at(451_000, 100), file_at(429_000, 500))

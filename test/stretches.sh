@@ -32,6 +32,35 @@ check_scans 50 20 2000 1 0:05:36.194
 check_scans 10 100 10000 1 0:01:55.380
 check_scans 10 200 10000 2 0:05:34.724
 
+# Plans every file on the tape, which may wind for at most $1.
+check_whole_tape() {
+  cp tape wanted
+  make_plan
+  echo "it winds for $(printed_ms 4) ms, and may for $(ms "$1")"
+  [ "$(printed_ms 4)" -le "$(ms "$1")" ]
+}
+
+# Writes $1 stretches of five files of $2 blocks to `tape`, and each as one file to `spans`. They
+# begin every $3 blocks, from the address $4.
+space_evenly() {
+  awk -v count="$1" -v blocks="$2" -v apart="$3" -v first="$4" 'BEGIN {
+    for (stretch = 0; stretch < count; stretch++) {
+      address = first + stretch * apart
+      printf "s%d\t%d\t%d\n", stretch, address, 5 * blocks > "spans"
+      for (i = 0; i < 5; i++) printf "s%d/%d\t%d\t%d\n", stretch, i, address + i * blocks, blocks
+    }
+  }' > tape
+}
+
+# These stretches lie a wrap apart. The first are of the made-up scans.
+"$PROGRAM" catalogue |
+  awk 'NR > 1 && count < 1000 && $2 >= 1000 + int(count / 5) * 50000 { print; count++ }' > tape
+check_whole_tape 0:27:28.979
+space_evenly 200 100 50000 0
+check_whole_tape 0:27:35.500
+space_evenly 200 2 50000 3644
+check_whole_tape 0:23:48.178
+
 # Draws up to a thousand wanted files, in stretches of $1 to $2 files, of which at least half are
 # wanted. They have up to $3 blocks, with gaps of up to $4. It writes them to `tape`, each stretch as
 # one file to `spans`, and their names in no order to `wanted`.
