@@ -122,6 +122,13 @@ fn read_through(stretches: [List<File>]) -> List<File> {
     .flat_map(span => by_span.get(span) else panic("no such span"))
 }
 
+fn check_stretches(stretches: [List<File>], edit rng: random.Rng) {
+  var requested = stretches.flat_map(stretch => stretch)
+  rng.shuffle(edit requested)
+  expect 10 * winding_ms(Plan.new(requested).chosen.order)
+    <= 11 * winding_ms(read_through(stretches))
+}
+
 type Layouts = List<Layout> where 4 <= it.size <= 8
 
 test "stretches wind for at most 10% more than if each were one file" (
@@ -129,9 +136,30 @@ test "stretches wind for at most 10% more than if each were one file" (
   seed: u32,
 ) {
   var rng = random.new(seed)
-  stretches = drawn_stretches(layouts, edit rng)
-  var requested = stretches.flat_map(stretch => stretch)
-  rng.shuffle(edit requested)
-  expect 10 * winding_ms(Plan.new(requested).chosen.order)
-    <= 11 * winding_ms(read_through(stretches))
+  check_stretches(drawn_stretches(layouts, edit rng), edit rng)
+}
+
+// Each stretch begins beside the end of the one before, on some other wrap, and the last ends near
+// the load point. So one order hardly winds at all, and most changes to it cost a great deal.
+fn chained_stretches(count: Size, edit rng: random.Rng) -> List<List<File>> {
+  blocks = rng.between(500, 4000)
+  var pairs_of_wraps = List.filled_by(13, at => 4 * at)
+  loop {
+    rng.shuffle(edit pairs_of_wraps)
+    var stretches = List<List<File>>(), offset = 0
+    for wrap in pairs_of_wraps[..count] {
+      along = if rng.below(2) == 0 { offset } else { 100_000 - offset }
+      stretch = stretch_at(wrap * 50_000 + along, rng.between(5, 12), blocks)
+      offset = stretch[stretch.size - 1].end().offset
+      stretches.push(stretch)
+    }
+
+    if offset < 5000 { return stretches }
+  }
+}
+
+test "long stretches that lead on from each other keep to the 10% too" {
+  set_time_limit(120s)
+  var rng = random.new(each(0..60))
+  check_stretches(chained_stretches(rng.between(4, 12), edit rng), edit rng)
 }

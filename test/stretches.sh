@@ -100,10 +100,7 @@ draw() {
 }
 
 # The measure is to plan the spans, and then read each stretch through in address order.
-check_drawn() {
-  seed=$((seed + 1))
-  echo "seed $seed: $*"
-  draw "$@"
+check_against_spans() {
   "$PROGRAM" plan spans spans > span_plan
   awk -F '[/\t]' 'NR == FNR { files[$1] = files[$1] $0 "\n"; next } { printf "%s", files[$1] }' \
     tape span_plan > read_through
@@ -112,7 +109,32 @@ check_drawn() {
   check_winding $(($(ms "$("$PROGRAM" replay tape read_through)") - $(printed_ms 5)))
 }
 
+check_drawn() {
+  seed=$((seed + 1))
+  echo "seed $seed: $*"
+  draw "$@"
+  check_against_spans
+}
+
 seed=0
 for files in '5 5' '180 0' '1500 0'; do
   for sizes in '5 8' '10 40' '5 200'; do check_drawn $sizes $files; done
+done
+
+# Evenly spaced stretches lie side by side in a few crowds, where many hops tie. Of each stretch,
+# this asks for the files whose numbers are in $5.
+check_spaced() {
+  echo "spaced: $*"
+  space_evenly "$1" "$2" "$3" "$4"
+  grep "/[$5]" tape > wanted
+  cp wanted tape
+  check_against_spans
+}
+
+check_spaced 174 120 60000 0 01234
+for apart in 25000 50000 50001 60000; do
+  for files in 01234 024; do
+    seed=$((seed * 48271 % 2147483647))
+    check_spaced $((130 + seed % 43)) $((1 + seed % 59)) "$apart" $((seed % 50000)) "$files"
+  done
 done
