@@ -82,10 +82,10 @@ A file that's read in the direction the tape is moving needs no reversal if it's
 
 ## How it plans
 1. It builds a greedy route, always hopping to the cheapest unread file (src/greedy.stet).
-2. It builds another route from address order, so that stretches of neighbouring files can move whole. It cuts the route at its dearest hops into at most 7 pieces, and reorders those as steps 4 and 5 do reads. Then it does the same with 15 pieces, 31, and so on up to 511 (src/pieces.stet).
+2. It builds another route from address order, so that stretches of neighbouring files can move whole. It cuts the route at its dearest hops into at most 7 pieces, and reorders those as steps 4 and 5 do reads. Then it does the same with 15 pieces, 31, and so on up to 511 (src/pieces.stet). Pieces are annealed more daringly than reads: a quarter of the tries join any two of them, and the longer they are, the larger the loss that's accepted.
 3. It takes the fastest of those two routes and request order (src/plan.stet).
 4. It relocates runs of up to 8 reads, never reversing them, until none that it tries saves time, for at most 200 passes (src/tour.stet).
-5. It anneals, accepting small losses for up to 10 million tries, and keeps the result if it's faster (src/improve.stet).
+5. It anneals, accepting small losses for up to 10 million tries, and keeps the fastest route that any round ended with (src/improve.stet).
 
 All 104,135 files of the made-up tape take about 7 seconds. Beyond that the time grows with the square of the count, and 400,000 took a minute. That sets in sooner if files overlap: 80,000 at one address took 36 seconds.
 
@@ -135,7 +135,7 @@ The proofs take Stet's own libraries at their word, as on what a line, a number 
 - How long planning takes. The proof counts tries and not seconds, and puts no limit on the greedy route's work. Scripts time a thousand files on the made-up tape and on six awkward ones, the whole tape, and a thousand files from 8, 12 and 64 cartridges.
 - How long finding folders takes. A script times a thousand of them in twelve cartridges.
 - That the search finds good routes, with minutes of winding and not hours. Its parts are compared with plain versions, and on 7 files its answer is compared with every possible order.
-- That stretches of neighbouring files wind for at most 10% more than if each were planned as one file. That's tried on four lists from the made-up tape, and on drawn lists of up to a thousand files. It doesn't always hold: REVIEWS.md has a list that winds for 20% more.
+- That stretches of neighbouring files wind for at most 10% more than if each were planned as one file. That's tried on lists from the made-up tape, on those in REVIEWS.md, and on drawn lists of up to a thousand files: scattered, evenly spaced, and leading on from each other. It can't be relied on for every list. With 9 to 16 long stretches that each begin beside the end of another, a model of this search missed on 3 of 1,200 drawn lists, and the worst wound for 13% more.
 - That each cartridge gets one visit with the route that it would get alone, unless request order is sooner, and which order the visits go in. For up to six visits, that's compared with a plain version on drawn lengths.
 - That a plan for several cartridges finishes no later than the list does with its repeats.
 - That the plan is the same on every machine, by one plan's checksum, and that ties in address order keep their request order.

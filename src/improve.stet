@@ -1,5 +1,6 @@
 // Improves a route by relocating short runs of reads.
 import random
+import ./cost
 import ./nearby { StartIndex }
 import ./tape { File }
 import ./tour { Leg, Tour, legs_of }
@@ -13,15 +14,23 @@ const rounds_per_stop = 10
 const seed = 1
 
 // A route has few pieces, so they can be searched harder. It can take a large loss to get from one
-// order of them to a better one.
+// order of them to a better one: this many times the winding to an average piece and past it.
 const piece_rounds = 1000
-const piece_tolerance_hops = 3
+const piece_tolerance = 3
+
+// Where many pieces lie side by side, they all have the same few cheapest hops, and the rest of
+// them would never be tried. So this share of the tries is of any piece at all.
+const piece_roaming_percent = 25
 
 // The slowest descent that has been seen took 78 passes. Nothing else rules out a far slower one.
 const most_passes = 200
 
 // In a round of annealing, each stop gets one try.
 type Rounds = Int where 0 <= it <= most_tries
+
+// How far annealing strays. The loss that it tolerates at first is the price of `hops` average
+// hops, and `extra_ms` more.
+data Daring { hops: u8, extra_ms: u32 = 0, roaming_percent: u8 = 0 }
 
 // Starts from the order given. Returns each file's new turn, where 0 is read first.
 pub fn turns(files: [File]) -> List<Int> {
@@ -35,7 +44,7 @@ pub fn turns(files: [File]) -> List<Int> {
 
   stop_count = files.size + 1
   rounds = min(rounds_per_stop * stop_count, most_tries / stop_count)
-  search(legs_of(files), rounds, tolerance_hops: 1)
+  search(legs_of(files), rounds, Daring { hops: 1 })
 }
 
 // The same for the pieces of a route, each of which is moved whole.
@@ -46,10 +55,23 @@ pub fn piece_turns(pieces: [Leg]) -> List<Int> {
   claim result.size == pieces.size
   claim Tour.best_join.calls.size <= 4200 * (pieces.size + 1)
 
-  search(pieces, piece_rounds, piece_tolerance_hops)
+  // A piece that's moved leaves a hole as long as itself to wind past, however cheap its hops were.
+  extra_ms = piece_tolerance * average_length_ms(pieces)
+  daring = Daring { hops: piece_tolerance, extra_ms, roaming_percent: piece_roaming_percent }
+  search(pieces, piece_rounds, daring)
 }
 
-fn search(legs: [Leg], rounds: Rounds, tolerance_hops: u8) -> List<Int> {
+// The time to wind from where an average leg starts to where it ends.
+fn average_length_ms(legs: [Leg]) -> u32 {
+  proved require legs.size <= tape.most_files
+  claim never panics
+  claim result <= cost.longest_hop_ms
+
+  if legs.is_empty() { return 0 }
+  u32(legs.sum(leg => cost.wind_ms(leg.start, leg.end)) / legs.size)
+}
+
+fn search(legs: [Leg], rounds: Rounds, daring: Daring) -> List<Int> {
   proved require legs.size <= tape.most_files
   claim never panics
   claim result.size == legs.size
@@ -59,11 +81,9 @@ fn search(legs: [Leg], rounds: Rounds, tolerance_hops: u8) -> List<Int> {
   var tour = Tour.new(legs)
   candidates = candidates_of(tour)
   descend(edit tour, candidates)
-
-  var annealed = copy tour
-  anneal(edit annealed, candidates, rounds, tolerance_hops)
-  descend(edit annealed, candidates)
-  if annealed.winding_ms() < tour.winding_ms() { annealed.turns() } else { tour.turns() }
+  anneal(edit tour, candidates, rounds, daring)
+  descend(edit tour, candidates)
+  tour.turns()
 }
 
 // Lists the stops that are worth trying after each stop.
@@ -99,8 +119,8 @@ fn descend(edit tour: Tour, candidates: [List<Size>]) {
 }
 
 // Gets out of a dead end by also making relocations that lose a little time. The loss that's
-// tolerated begins at the price of `tolerance_hops` average hops, and shrinks to nothing.
-fn anneal(edit tour: Tour, candidates: [List<Size>], rounds: Rounds, tolerance_hops: u8) {
+// tolerated shrinks to nothing. It ends with the fastest tour that it had between rounds.
+fn anneal(edit tour: Tour, candidates: [List<Size>], rounds: Rounds, daring: Daring) {
   proved require are_stops(candidates, tour.stop_count())
   proved require tour.stop_count() <= tape.most_files + 1
   claim never panics
@@ -108,19 +128,30 @@ fn anneal(edit tour: Tour, candidates: [List<Size>], rounds: Rounds, tolerance_h
   claim Tour.best_join.calls.size <= rounds * candidates.size
 
   stop_count = candidates.size
-  first_tolerance_ms = tour.winding_ms() / stop_count * tolerance_hops
-  var rng = random.new(seed)
+  first_tolerance_ms = tour.winding_ms() / stop_count * daring.hops + daring.extra_ms
+  var rng = random.new(seed), best = copy tour, best_ms = tour.winding_ms()
   for rounds_left in reverse 0..rounds {
     invariant Tour.best_join.calls.size == (rounds - rounds_left) * stop_count
+    invariant best.stop_count() == stop_count
 
     tolerance_ms = first_tolerance_ms * rounds_left / rounds
     for from, followers in candidates {
       invariant Tour.best_join.calls.size == (rounds - rounds_left - 1) * stop_count + from
 
-      move = tour.best_join(from, followers[rng.below(followers.size)]) else continue
+      roams = daring.roaming_percent > 0 and rng.below(100) < daring.roaming_percent
+      to = if roams { rng.below(stop_count) } else { followers[rng.below(followers.size)] }
+      move = tour.best_join(from, to) else continue
       if move.change_ms <= rng.between(0, tolerance_ms) { tour.relocate(move) }
     }
+
+    winding_ms = tour.winding_ms()
+    if winding_ms < best_ms {
+      best = copy tour
+      best_ms = winding_ms
+    }
   }
+
+  tour = best
 }
 
 // Every stop has some followers to try, and they're all stops.
