@@ -77,6 +77,29 @@ test "four stretches of large files wind for at most 10% more than they need" {
   expect winding_ms(Plan.new(requested).chosen.order) <= most_ms
 }
 
+test "sixteen stretches that lead on from each other wind for at most 10% more than they need" {
+  stretches = [
+    (272_167, 7),
+    (416_501, 12),
+    (497_859, 10),
+    (557_807, 5),
+    (687_154, 5),
+    (1_014_987, 6),
+    (1_469_399, 11),
+    (1_819_896, 5),
+    (1_844_961, 11),
+    (1_892_950, 5),
+    (2_019_269, 6),
+    (2_300_000, 7),
+    (2_368_512, 7),
+    (2_494_204, 12),
+    (2_532_115, 6),
+    (2_568_512, 12),
+  ]
+  requested = stretches.flat_map(((address, count)) => stretch_at(address, count, 2141))
+  expect 10 * winding_ms(Plan.new(requested).chosen.order) <= 11 * 33_810
+}
+
 test "a stretch is split where that saves time" {
   (first, second) = (file_at(130_000, 20_000), file_at(150_000, 20_000))
   (b, c) = (file_at(451_000, 100), file_at(429_000, 500))
