@@ -166,7 +166,7 @@ test "stretches wind for at most 10% more than if each were one file" (
 // the load point. So one order hardly winds at all, and most changes to it cost a great deal.
 fn chained_stretches(count: Size, edit rng: random.Rng) -> List<List<File>> {
   blocks = rng.between(500, 4000)
-  var pairs_of_wraps = List.filled_by(13, at => 4 * at)
+  var pairs_of_wraps = List.filled_by(max(13, count), at => 4 * at)
   loop {
     rng.shuffle(edit pairs_of_wraps)
     var stretches = List<List<File>>(), offset = 0
@@ -185,4 +185,14 @@ test "long stretches that lead on from each other keep to the 10% too" {
   set_time_limit(120s)
   var rng = random.new(each(0..60))
   check_stretches(chained_stretches(rng.between(4, 12), edit rng), edit rng)
+}
+
+// This measure doesn't come from the planner, so the two can't miss the good order together.
+test "stretches that lead on from each other wind no longer than in that order" {
+  set_time_limit(120s)
+  var rng = random.new(each(0..40))
+  in_order = chained_stretches(26, edit rng).flat_map(stretch => stretch)
+  var requested = copy in_order
+  rng.shuffle(edit requested)
+  expect winding_ms(Plan.new(requested).chosen.order) <= winding_ms(in_order)
 }
