@@ -82,7 +82,7 @@ A file that's read in the direction the tape is moving needs no reversal if it's
 
 ## How it plans
 1. It builds a greedy route, always hopping to the cheapest unread file (src/greedy.stet).
-2. It builds another route from address order, so that stretches of neighbouring files can move whole. It cuts the route at its dearest hops into at most 7 pieces, and reorders those as steps 4 and 5 do reads. Then it does the same with 15 pieces, 31, and so on up to 511 (src/pieces.stet). Pieces are annealed more daringly than reads: a quarter of the tries join any two of them, and the longer they are, the larger the loss that's accepted.
+2. It builds another route from address order, so that stretches of neighbouring files can move whole. It cuts the route at its dearest hops into at most 7 pieces, and reorders those as steps 4 and 5 do reads. Then it does the same with 15 pieces, 31, and so on up to 511 (src/pieces.stet). Pieces are annealed more daringly than reads: a quarter of the tries join any two of them, and the longer they are, the larger the loss that's accepted. Each time, it also finds the cheapest way to give every piece a different follower, splices the rings that this makes into one route, and keeps that if it's faster (src/matching.stet).
 3. It takes the fastest of those two routes and request order (src/plan.stet).
 4. It relocates runs of up to 8 reads, never reversing them, until none that it tries saves time, for at most 200 passes (src/tour.stet).
 5. It anneals, accepting small losses for up to 10 million tries, and keeps the fastest route that any round ended with (src/improve.stet).

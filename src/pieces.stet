@@ -4,6 +4,7 @@
 // its files' cheapest hops all lead to each other. As a piece, it's just one stop.
 import ./cost
 import ./improve
+import ./matching
 import ./tape { File }
 import ./tour { Leg, Tour }
 
@@ -18,8 +19,27 @@ pub fn turns(files: [File], most_pieces: Size) -> List<Int> {
   if files.is_empty() { return [] }
 
   cuts = dearest_hops(files, most_pieces - 1)
-  turn_of = improve.piece_turns(legs_between(files, cuts))
-  List.filled_by(files.size, at => turn_of[cuts.partition_point(cut => cut < at)])
+  file_turns(files.size, cuts, improve.piece_turns(legs_between(files, cuts)))
+}
+
+// The same, but it matches each piece with a follower, whatever order they're in.
+pub fn matched_turns(files: [File], most_pieces: Size) -> List<Int> {
+  proved require 1 <= most_pieces < matching.most_stops
+  claim never panics
+  claim terminates
+  claim result.size == files.size
+
+  if files.is_empty() { return [] }
+
+  cuts = dearest_hops(files, most_pieces - 1)
+  file_turns(files.size, cuts, matching.turns(legs_between(files, cuts)))
+}
+
+fn file_turns(file_count: Size, cuts: [Size], piece_turns: [Int]) -> List<Int> {
+  proved require piece_turns.size == cuts.size + 1
+  claim result.size == file_count
+
+  List.filled_by(file_count, at => piece_turns[cuts.partition_point(cut => cut < at)])
 }
 
 // Returns up to `most` hops, in the route's order. Hop i leads from file i to the next.

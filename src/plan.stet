@@ -3,6 +3,7 @@ import ./cost
 import ./drive
 import ./greedy
 import ./improve
+import ./matching
 import ./pieces
 import ./tape { File, Spot }
 import ./tour { Tour }
@@ -10,7 +11,7 @@ import ./tour { Tour }
 // A route is cut into pieces to make this many stops, counting the load point. The most is enough
 // for a thousand files in stretches of three.
 const fewest_piece_stops = 8
-const most_piece_stops = 512
+const most_piece_stops = matching.most_stops
 
 // An order of reads, and the time that it's predicted to take.
 pub type Route { pub readonly order: List<File>, pub readonly ms: Int }
@@ -79,12 +80,14 @@ fn Route.reordered_in_pieces(self) -> Route {
 
   var route = copy self, stops = fewest_piece_stops
   loop {
+    invariant stops is 8 | 16 | 32 | 64 | 128 | 256 | 512
     invariant Tour.best_join.calls.size <= 4200 * min(stops, 2 * @order.size)
 
     decreases 2 * most_piece_stops - stops
 
-    reordered = route.rearranged(pieces.turns(route.order, most_pieces: stops - 1))
-    route = faster(route, reordered)
+    annealed = route.rearranged(pieces.turns(route.order, most_pieces: stops - 1))
+    matched = route.rearranged(pieces.matched_turns(route.order, most_pieces: stops - 1))
+    route = faster(faster(route, annealed), matched)
     if stops > @order.size or stops >= most_piece_stops { return route }
     stops *= 2
   }
