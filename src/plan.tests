@@ -108,6 +108,16 @@ test "a stretch is split where that saves time" {
   expect order == [c, first, b, second]
 }
 
+test "six hundred files in stretches that touch wind for at most 10% more than they need" {
+  set_time_limit(120s)
+  requested = stretch_at(0, 581, 500)
+    + stretch_at(3_550_600, 7, 200)
+    + stretch_at(5_248_000, 7, 200)
+    + stretch_at(5_828_000, 15, 50)
+    + stretch_at(6_471_250, 15, 50)
+  expect winding_ms(Plan.new(requested).chosen.order) <= 66_000
+}
+
 // A stretch's files have up to `most_blocks`, with gaps of up to `widest_gap` between them.
 table Layout | most_blocks: Int | widest_gap: Int {
   scans      | 180              | 0
