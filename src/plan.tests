@@ -206,3 +206,26 @@ test "stretches that lead on from each other wind no longer than in that order" 
   rng.shuffle(edit requested)
   expect winding_ms(Plan.new(requested).chosen.order) <= winding_ms(in_order)
 }
+
+// Six hundred files with no gaps end beside the load point. Where some of their stretches meet, one
+// short stretch leads away and another leads back, so the best route breaks off there.
+fn touching_stretches(edit rng: random.Rng) -> List<List<File>> {
+  blocks = 500 * rng.between(1, 3)
+  touching =
+    stretch_at(0, 600, blocks).chunks([75, 120, 150][rng.below(3)]).map(files => copy files)
+  var stretches = copy touching
+  for at, stretch in touching[1..] {
+    if at > 0 and rng.below(2) == 0 { continue }
+    (count, offset) = (rng.between(5, 20), stretch[0].start().offset)
+    stretches.push(stretch_at((40 + 8 * at) * 50_000 + offset, count, 20))
+    stretches.push(stretch_at((44 + 8 * at) * 50_000 - offset - count * 20, count, 20))
+  }
+
+  stretches
+}
+
+test "stretches that touch keep to the 10% too, in a long list" {
+  set_time_limit(120s)
+  var rng = random.new(each(0..4))
+  check_stretches(touching_stretches(edit rng), edit rng)
+}
