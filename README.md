@@ -7,17 +7,17 @@ Orders scattered reads on a simulated serpentine tape, so that the drive winds f
     tmp/tape-recall catalogue > tmp/tape.tsv                    # make up a tape of ice-core scans
     tmp/tape-recall sample tmp/tape.tsv > tmp/wanted.txt        # ask for a thousand of them
     tmp/tape-recall plan tmp/tape.tsv tmp/wanted.txt > tmp/plan.txt
-    tmp/tape-recall replay tmp/tape.tsv tmp/plan.txt            # run it on the drive: 0:32:24.756
+    tmp/tape-recall replay tmp/tape.tsv tmp/plan.txt            # run it on the drive: 0:32:05.080
 
 Planning takes about two seconds. The plan has a line for each read, with where the file starts and what the hop to it costs, and then the comparison:
 
     # name	wrap	offset	hop_ms
-    law/core-07/section-075.tif	44	55	610
-    ngrip/core-07/section-270.tif	42	133	584
+    gisp2/core-05/section-069.tif	28	70	640
+    dome-c/core-29/section-167.tif	180	729	3682
     ...
 
     # 1,000 files         winding      reading         total
-    # this plan       0:27:11.004  0:05:13.752   0:32:24.756
+    # this plan       0:26:51.328  0:05:13.752   0:32:05.080
     # address order   4:37:24.692  0:05:13.752   4:42:38.444
     # request order  10:55:51.140  0:05:13.752  11:01:04.892
 
@@ -27,7 +27,7 @@ Planning takes about two seconds. The plan has a line for each read, with where 
     tmp/tape-recall catalogue --cartridges 12 > tmp/tapes.tsv
     tmp/tape-recall sample tmp/tapes.tsv > tmp/wanted.txt
     tmp/tape-recall plan --drives 4 tmp/tapes.tsv tmp/wanted.txt > tmp/plan.txt
-    tmp/tape-recall replay --drives 4 tmp/tapes.tsv tmp/plan.txt    # 0:22:13.977
+    tmp/tape-recall replay --drives 4 tmp/tapes.tsv tmp/plan.txt    # 0:22:12.829
 
 That takes about a second to plan. Each visit's reads follow a line that runs from the start of mounting to the end of putting away:
 
@@ -37,7 +37,7 @@ That takes about a second to plan. Each visit's reads follow a line that runs fr
     ...
 
     # 1,000 files    mounts       winding      reading        finish
-    # this plan          12   1:12:58.508  0:04:58.170   0:22:13.977
+    # this plan          12   1:12:56.864  0:04:58.170   0:22:12.829
     # address order      12   9:54:04.200  0:04:58.170   2:45:10.696
     # request order     917  28:22:31.760  0:04:58.170  11:25:31.754
 
@@ -82,7 +82,7 @@ A file that's read in the direction the tape is moving needs no reversal if it's
 
 ## How it plans
 1. It builds a greedy route, always hopping to the cheapest unread file (src/greedy.stet).
-2. It builds another route from address order, so that stretches of neighbouring files can move whole. It cuts the route at its dearest hops into at most 7 pieces, and reorders those as steps 4 and 5 do reads. Then it does the same with 15 pieces, 31, and so on up to 511 (src/pieces.stet). Pieces are annealed more daringly than reads: a quarter of the tries join any two of them, and the longer they are, the larger the loss that's accepted. Each time, it also finds the cheapest way to give every piece a different follower, splices the rings that this makes into one route, and keeps that if it's faster (src/matching.stet).
+2. It builds another route from address order, so that stretches of neighbouring files can move whole. It cuts the route at its dearest hops into at most 7 pieces, and reorders those as steps 4 and 5 do reads. Then it does the same with 15 pieces, 31, and so on up to 1,023 (src/pieces.stet). Pieces are annealed more daringly than reads: a quarter of the tries join any two of them, and the longer they are, the larger the loss that's accepted. Each time, it also finds the cheapest way to give every piece a different follower, splices the rings that this makes into one route, and keeps that if it's faster (src/matching.stet).
 3. It takes the fastest of those two routes and request order (src/plan.stet).
 4. It relocates runs of up to 8 reads, never reversing them, until none that it tries saves time, for at most 200 passes (src/tour.stet).
 5. It anneals, accepting small losses for up to 10 million tries, and keeps the fastest route that any round ended with (src/improve.stet).
@@ -127,7 +127,7 @@ All of a list's folders are found in one pass over the catalogue (src/folders.st
 - If a command exits with 0, it printed its whole answer and nothing else. It exits with 3 just when it's told that a write failed. Both go for help too.
 - The command never panics, on any input. It can still run out of memory.
 - Parsing the input, planning, wording the plan and replaying always end.
-- For one tape's route, relocating and annealing make at most 10 million tries, and 16,000 more for each file and for the load point. That's about 26 million for a thousand files, which usually take 11 million.
+- For one tape's route, relocating and annealing make at most 10 million tries, and 16,000 more for each file and for the load point. That's about 26 million for a thousand files, which usually take 12 million.
 
 The proofs take Stet's own libraries at their word, as on what a line, a number or a control character is.
 

@@ -8,7 +8,7 @@ import ./tape
 import ./tour { Leg }
 
 // At worst, the work grows with the cube of this.
-pub const most_stops = 512
+pub const most_stops = 1024
 
 // No stop follows itself if there's another, because this is dearer than any two hops.
 const own_follower_ms = 2 * cost.longest_hop_ms + 1

@@ -8,8 +8,8 @@ import ./pieces
 import ./tape { File, Spot }
 import ./tour { Tour }
 
-// A route is cut into pieces to make this many stops, counting the load point. The most is enough
-// for a thousand files in stretches of three.
+// A route is cut into pieces to make this many stops, counting the load point. The most lets each
+// of a thousand files be a piece, since nothing shows where two stretches that touch should part.
 const fewest_piece_stops = 8
 const most_piece_stops = matching.most_stops
 
@@ -80,7 +80,7 @@ fn Route.reordered_in_pieces(self) -> Route {
 
   var route = copy self, stops = fewest_piece_stops
   loop {
-    invariant stops is 8 | 16 | 32 | 64 | 128 | 256 | 512
+    invariant stops is 8 | 16 | 32 | 64 | 128 | 256 | 512 | 1024
     invariant Tour.best_join.calls.size <= 4200 * min(stops, 2 * @order.size)
 
     decreases 2 * most_piece_stops - stops

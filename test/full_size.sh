@@ -40,6 +40,6 @@ check_plan 1000 15
 "$PROGRAM" plan tape wanted | cmp - plan
 
 # The plan is the same on every machine. Only a change to the search should change this sum.
-[ "$(cksum < plan)" = '1295254130 44356' ]
+[ "$(cksum < plan)" = '425928143 44339' ]
 
 check_plan "$(names tape | wc -l)" 60
