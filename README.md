@@ -132,7 +132,7 @@ All of a list's folders are found in one pass over the catalogue (src/folders.st
 The proofs take Stet's own libraries at their word, as on what a line, a number or a control character is.
 
 ## What's only tested
-- How long planning takes. The proof counts tries and not seconds, and puts no limit on the greedy route's work. Scripts time a thousand files on the made-up tape and on six awkward ones, the whole tape, and a thousand files from 8, 12 and 64 cartridges.
+- How long planning takes. The proof counts tries and not seconds, and puts no limit on the work of the greedy route or the matching. Scripts time a thousand files on the made-up tape and on seven awkward ones, the whole tape, and a thousand files from 8, 12 and 64 cartridges.
 - How long finding folders takes. A script times a thousand of them in twelve cartridges.
 - That the search finds good routes, with minutes of winding and not hours. Its parts are compared with plain versions, and on 7 files its answer is compared with every possible order.
 - That stretches of neighbouring files wind for at most 10% more than if each were planned as one file. That's tried on lists from the made-up tape, on those in REVIEWS.md, and on drawn lists of up to a thousand files: scattered, evenly spaced, and leading on from each other. It can't be relied on for every list. With 9 to 16 long stretches that each begin beside the end of another, a model of this search missed on 3 of 1,200 drawn lists, and the worst wound for 13% more.

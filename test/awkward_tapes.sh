@@ -3,7 +3,7 @@
 set -eu
 
 # File i, from 0 to 999, has the address $3 and the size $4, which are awk expressions. The plan has
-# to wind for less than $2 minutes. Each takes about 2 seconds, and the limit allows for a slow or
+# to wind for less than $2 minutes. Each takes 2 or 3 seconds, and the limit allows for a slow or
 # busy machine.
 check_tape() {
   echo "$1"
@@ -28,3 +28,6 @@ check_tape 'side by side' 15 'i % 104 * 100000 + 25000 + int(i / 104)' '1'
 check_tape 'all read outward' 60 'i % 104 * 100000 + i * 7919 % 49000' '180'
 check_tape 'over the ends of wraps' 60 '(i % 207 + 1) * 50000 - i * 31 % 100' '100'
 check_tape 'filling the tape' 1 'i * 10400' '10400'
+
+# This is the slowest kind for a matching: each file that chooses a follower displaces many others.
+check_tape 'all wanting the same followers' 1040 'i * 10' '25000 + i * 7'
