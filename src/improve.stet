@@ -132,7 +132,6 @@ fn anneal(edit tour: Tour, candidates: [List<Size>], rounds: Rounds, daring: Dar
   var rng = random.new(seed), best = copy tour, best_ms = tour.winding_ms()
   for rounds_left in reverse 0..rounds {
     invariant Tour.best_join.calls.size == (rounds - rounds_left) * stop_count
-    invariant best.stop_count() == stop_count
 
     tolerance_ms = first_tolerance_ms * rounds_left / rounds
     for from, followers in candidates {

@@ -76,6 +76,8 @@ proof fn reordering_keeps_the_files(routes: [List<File>], visits: [Int]) {
   claim is_permutation(visits.flat_map(visit => routes[visit]), routes.flat_map(route => route))
 
   reordered = visits.map(visit => routes[visit])
+
+  // Reordering the visits only reorders their routes.
   prove is_permutation(reordered, routes) by {
     permutation_map(visits, range_list(0, routes.size), visit => routes.get(visit) else [])
     prove range_list(0, routes.size).map(visit => routes.get(visit) else []) == routes

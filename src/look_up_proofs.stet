@@ -92,9 +92,6 @@ proof fn a_line_reads_back(known: Catalogue, line: Str, file: File) {
   claim known.asked_for_by(line) == [file] and known.is_good_request(line)
   claim known.folder_size(line) == 0
   claim line.bytes.parts('\t').count(column => is_folder(column)) <= 1
-
-  columns = line.bytes.parts('\t')
-  prove columns == [line.cut('\t').0.bytes] + columns[1..]
 }
 
 // A list of a catalogue's files leads back to those files.
@@ -141,7 +138,6 @@ proof fn a_noted_line_reads_back(known: Catalogue, line: Str, noted: Str, file: 
 
   if noted != line {
     notes = noted.bytes[line.size + 1..]
-    prove noted.bytes == line.bytes + ['\t'] + notes
     parts_join(line, '\t', notes)
   }
 }

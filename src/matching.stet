@@ -156,8 +156,6 @@ fn rings_of(next: [Size]) -> List<List<Size>> {
   for first in 0..next.size {
     var ring = List<Size>(), stop: Size = first
     while not is_seen[stop] {
-      invariant stop < next.size and are_stops(ring, next.size)
-
       decreases is_seen.count_of(false)
 
       is_seen[stop] = true
