@@ -91,7 +91,7 @@ All 104,135 files of the made-up tape take about 7 seconds. Beyond that the time
 
 With labels, each cartridge that holds a wanted file gets one visit, with the route that its files would get alone (src/library_plan.stet). The visits are ranked longest first, with ties by label in ASCII order. With up to eight, it tries every order, and takes the best-ranked of those that finish soonest. With more, it takes the ranked order, or label order if that's sooner (src/lineup.stet). If request order finishes sooner still, that's the plan.
 
-Reading a catalogue of 64 full cartridges takes about 4 seconds and 2 GB. All 1,248,212 files of twelve cartridges took 84 seconds to plan.
+Reading a catalogue of 64 full cartridges takes about 4 seconds and 2 GB. All 1,248,212 files of twelve cartridges take about 90 seconds to plan.
 
 All of a list's folders are found in one pass over the catalogue (src/folders.stet). For a thousand folders in twelve cartridges, that adds about 0.2 seconds, though their 400,000 files then take about 40 seconds to plan. Ten cores take about 7. Replaying ten million files from several cartridges takes about 4 seconds and 3.5 GB.
 
@@ -134,8 +134,8 @@ The proofs take Stet's own libraries at their word, as on what a line, a number 
 ## What's only tested
 - How long planning takes. The proof counts tries and not seconds, and puts no limit on the work of the greedy route or the matching. Scripts time a thousand files on the made-up tape and on seven awkward ones, the whole tape, and a thousand files from 8, 12 and 64 cartridges.
 - How long finding folders takes. A script times a thousand of them in twelve cartridges.
-- That the search finds good routes, with minutes of winding and not hours. Its parts are compared with plain versions, and on 7 files its answer is compared with every possible order.
-- That stretches of neighbouring files wind for at most 10% more than if each were planned as one file. That's tried on lists from the made-up tape, on those in REVIEWS.md, and on drawn lists of up to a thousand files: scattered, evenly spaced, and leading on from each other. It can't be relied on for every list. With 9 to 16 long stretches that each begin beside the end of another, a model of this search missed on 3 of 1,200 drawn lists, and the worst wound for 13% more.
+- That the search finds good routes, with minutes of winding and not hours. Its parts, including the matching, are compared with plain versions, and on 7 files its answer is compared with every possible order.
+- That stretches of neighbouring files wind for at most 10% more than if each were planned as one file. That's tried on lists from the made-up tape, on those in REVIEWS.md, and on drawn lists of up to a thousand files: scattered, evenly spaced, touching, and leading on from each other. No list is known to break the rule, though the search doesn't guarantee it.
 - That each cartridge gets one visit with the route that it would get alone, unless request order is sooner, and which order the visits go in. For up to six visits, that's compared with a plain version on drawn lengths.
 - That a plan for several cartridges finishes no later than the list does with its repeats.
 - That the plan is the same on every machine, by one plan's checksum, and that ties in address order keep their request order.
