@@ -3,9 +3,17 @@ import server/scenarios { CommandResult, run_command, start_command, write_file 
 import ./cost
 import ./fixtures { Crowded }
 
-fn with_tool(scene: fn()) {
-  files = [("tape", "a\t0\t10\nb\t10\t20\nc\t99000\t100\n"), ("wanted", "c\nb\na\n")]
-  scenarios.run(main, autostart: false, files: files.map(x => (x.0, x.1.bytes)), scene)
+// The machine has the catalogue in a file named "tape".
+fn with_tape(text: Str, scene: fn()) {
+  scenarios.run(main, autostart: false, files: [("tape", text.bytes)], scene)
+}
+
+// It also has a list of the three, in a file named "wanted".
+fn with_three_files(scene: fn()) {
+  with_tape("a\t0\t10\nb\t10\t20\nc\t99000\t100\n", () => {
+    write_file("wanted", "c\nb\na\n")
+    scene()
+  })
 }
 
 fn refusal(exit_code: u8, message: Str) -> CommandResult {
@@ -13,7 +21,7 @@ fn refusal(exit_code: u8, message: Str) -> CommandResult {
 }
 
 test "plan prints the order, and its time beside the simpler orders'" with scenarios {
-  with_tool(() => {
+  with_three_files(() => {
     expected = """
       # name\twrap\toffset\thop_ms
       a\t0\t0\t0
@@ -34,7 +42,7 @@ type Name = a | b | c
 
 test "the printed plan has each file once, and replays in the printed time" (names: List<Name>)
     with scenarios {
-  with_tool(() => {
+  with_three_files(() => {
     wanted = names.map(name => name.name)
     printed = run_command("plan tape -", input: wanted.join("\n")).stdout
     reads = printed.lines().filter(line => not line.is_empty() and not line.starts_with("# "))
@@ -90,8 +98,7 @@ test "each row of a printed plan is right, for any catalogue" (
   var once_each = List<File>()
   for file in wanted { once_each.push_unique(file) }
 
-  with_tool(() => {
-    write_file("tape", catalogue.catalogue_text(files))
+  with_tape(catalogue.catalogue_text(files), () => {
     printed = run_command("plan tape -", input: catalogue.list_text(wanted)).stdout
     lines = printed.lines()
     count = once_each.size
@@ -111,7 +118,7 @@ test "each row of a printed plan is right, for any catalogue" (
 }
 
 test "replay times the reads as they're listed" with scenarios {
-  with_tool(() => {
+  with_three_files(() => {
     expect run_command("replay tape wanted") == CommandResult { stdout: "0:00:20.250\n" }
     expect run_command("replay tape -", input: "a\nb\n").stdout == "0:00:05.150\n"
     expect run_command("replay tape -", input: "a\na\n").stdout == "0:00:10.100\n"
@@ -119,7 +126,7 @@ test "replay times the reads as they're listed" with scenarios {
 }
 
 test "sample picks files from the catalogue" with scenarios {
-  with_tool(() => {
+  with_three_files(() => {
     expect run_command("sample tape --count 3").stdout.lines().sorted() == ["a", "b", "c"]
     expect run_command("sample tape --count 0") == CommandResult {}
     expect run_command("sample tape --count 4") == refusal(1, "the catalogue has only 3 files")
@@ -127,7 +134,7 @@ test "sample picks files from the catalogue" with scenarios {
 }
 
 test "bad input is refused, and nothing is printed" with scenarios {
-  with_tool(() => {
+  with_three_files(() => {
     expect run_command("{each("plan", "replay")} tape -", input: "a\nz\n")
       == refusal(1, "standard input, line 2: the catalogue has no file of this name")
     expect run_command("replay wanted wanted")
@@ -140,10 +147,11 @@ test "bad input is refused, and nothing is printed" with scenarios {
 }
 
 test "a catalogue that's cut short is refused at its last line" with scenarios {
-  with_tool(() => {
-    write_file("tape", "core-1/a.tif\t0\t10\tICE001\ncore-1/b.tif\t10\t10\tICE00")
+  with_tape("core-1/a.tif\t0\t10\tICE001\ncore-1/b.tif\t10\t10\tICE00", () => {
     expect run_command("plan tape -", input: "core-1/\n") == cut_short_at(2)
-    write_file("tape", "# name\taddress\tblocks\ncore-1/a.tif\t0\t133\n\n# the second ha")
+  })
+
+  with_tape("# name\taddress\tblocks\ncore-1/a.tif\t0\t133\n\n# the second ha", () => {
     expect run_command("replay tape -", input: "core-1/\n") == cut_short_at(4)
   })
 }
@@ -155,7 +163,7 @@ test "wherever a catalogue is cut, it only gets an answer if that's between line
   mark = each("", "\u{feff}")
   whole = "{mark}# é\r\na\t10\t25\tT1\n \n\r\né\t0\t17\tT22\r\n"
   command = each(catalogue_readers)
-  with_tool(() => {
+  with_tape(whole, () => {
     for size in 0..=whole.size {
       kept = whole.bytes[..size]
       write_file("tape", kept)
@@ -190,17 +198,15 @@ const plan_for_two_scans = """
 const not_a_catalogue = "tape, line 1: this is a plan, and not a catalogue"
 
 test "a plan is refused as a catalogue" with scenarios {
-  with_tool(() => {
-    saved = plan_for_two_scans.replace("\n", each("\n", "\r\n"))
-    write_file("tape", "{each("", "\u{feff}")}{saved}")
+  saved = plan_for_two_scans.replace("\n", each("\n", "\r\n"))
+  with_tape("{each("", "\u{feff}")}{saved}", () => {
     command = each("plan tape -", "replay tape -", "sample --count 1 tape")
     expect run_command(command, input: "b.tif\na.tif\n") == refusal(1, not_a_catalogue)
   })
 }
 
 test "after a catalogue's first line, a plan's heading is a comment" with scenarios {
-  with_tool(() => {
-    write_file("tape", "a.tif\t100\t10\r\n# name\twrap\toffset\thop_ms\r\nb.tif\t500\t10\r\n")
+  with_tape("a.tif\t100\t10\r\n# name\twrap\toffset\thop_ms\r\nb.tif\t500\t10\r\n", () => {
     expect run_command("plan tape -", input: "b.tif\na.tif")
       == CommandResult { stdout: plan_for_two_scans }
   })
@@ -210,8 +216,7 @@ test "after a catalogue's first line, a plan's heading is a comment" with scenar
 const scans = "a.tif\t100\t10\nb.tif\t500\t10\nc.tif\t900\t5\n0\t2000\t1\n500\t3000\t1\n"
 
 test "a list with several names on a line is refused" with scenarios {
-  with_tool(() => {
-    write_file("tape", scans)
+  with_tape(scans, () => {
     command = each("plan", "replay")
     reason = "another file is named after a tab, and each name needs its own line"
     expect run_command("{command} tape -", input: "a.tif\tb.tif\tc.tif\n")
@@ -223,8 +228,7 @@ test "a list with several names on a line is refused" with scenarios {
 }
 
 test "comments, numbers and other columns aren't taken for names" with scenarios {
-  with_tool(() => {
-    write_file("tape", scans)
+  with_tape(scans, () => {
     list = "b.tif\tb.tif\n# a.tif\tc.tif\na.tif\tnewer than c.tif\tC.TIF\t\n"
     expect run_command("plan tape -", input: list) == CommandResult { stdout: plan_for_two_scans }
     expect run_command("replay tape -", input: plan_for_two_scans)
@@ -244,8 +248,7 @@ const archive = """
   """
 
 test "each cartridge gets one visit, and there's one drive by default" with scenarios {
-  with_tool(() => {
-    write_file("tape", archive)
+  with_tape(archive, () => {
     expected = """
       # name\twrap\toffset\thop_ms
       # ICE002 in drive 1 from 0:00:00.000 to 0:02:55.350
@@ -268,15 +271,14 @@ test "each cartridge gets one visit, and there's one drive by default" with scen
 }
 
 test "visits that tie go by label, each to the lowest-numbered free drive" with scenarios {
-  with_tool(() => {
-    tapes = """
-      p.tif\t4000\t100\ta1
-      q.tif\t4000\t100\tB9
-      r.tif\t4000\t100\tB10
-      s.tif\t100\t100\tA1
+  tapes = """
+    p.tif\t4000\t100\ta1
+    q.tif\t4000\t100\tB9
+    r.tif\t4000\t100\tB10
+    s.tif\t100\t100\tA1
 
-      """
-    write_file("tape", tapes)
+    """
+  with_tape(tapes, () => {
     expected = """
       # name\twrap\toffset\thop_ms
       # B10 in drive 1 from 0:00:00.000 to 0:01:11.500
@@ -300,16 +302,15 @@ test "visits that tie go by label, each to the lowest-numbered free drive" with 
 }
 
 test "visits go in the order that finishes soonest" with scenarios {
-  with_tool(() => {
-    tapes = """
-      a.tif\t30000\t1000\tT1
-      b.tif\t15000\t1000\tT2
-      c.tif\t30000\t1000\tT3
-      d.tif\t15000\t1000\tT4
-      e.tif\t15000\t1000\tT5
+  tapes = """
+    a.tif\t30000\t1000\tT1
+    b.tif\t15000\t1000\tT2
+    c.tif\t30000\t1000\tT3
+    d.tif\t15000\t1000\tT4
+    e.tif\t15000\t1000\tT5
 
-      """
-    write_file("tape", tapes)
+    """
+  with_tape(tapes, () => {
     expected = """
       # name\twrap\toffset\thop_ms
       # T1 in drive 1 from 0:00:00.000 to 0:03:00.000
@@ -335,15 +336,14 @@ test "visits go in the order that finishes soonest" with scenarios {
 }
 
 test "request order is the plan if a second visit makes it sooner" with scenarios {
-  with_tool(() => {
-    tapes = """
-      a1.tar\t0\t100000\tA
-      a2.tar\t100000\t100000\tA
-      b.tar\t0\t200000\tB
-      c.tar\t0\t200000\tC
+  tapes = """
+    a1.tar\t0\t100000\tA
+    a2.tar\t100000\t100000\tA
+    b.tar\t0\t200000\tB
+    c.tar\t0\t200000\tC
 
-      """
-    write_file("tape", tapes)
+    """
+  with_tape(tapes, () => {
     expected = """
       # name\twrap\toffset\thop_ms
       # A in drive 1 from 0:00:00.000 to 0:05:56.000
@@ -367,8 +367,7 @@ test "request order is the plan if a second visit makes it sooner" with scenario
 }
 
 test "a catalogue without labels is one mounted tape, whatever the drives" with scenarios {
-  with_tool(() => {
-    write_file("tape", "a.tif\t1000\t100\nb.tif\t20000\t100\nc.tif\t85000\t200\n")
+  with_tape("a.tif\t1000\t100\nb.tif\t20000\t100\nc.tif\t85000\t200\n", () => {
     expected = """
       # name\twrap\toffset\thop_ms
       a.tif\t0\t1000\t2000
@@ -388,8 +387,7 @@ test "a catalogue without labels is one mounted tape, whatever the drives" with 
 }
 
 test "replay makes every visit as it's listed, and waits for a cartridge" with scenarios {
-  with_tool(() => {
-    write_file("tape", archive)
+  with_tape(archive, () => {
     expect run_command("replay --drives 2 tape -", input: "b.tif\nf.tif\na.tif\nd.tif\nf.tif\n")
       == CommandResult { stdout: "0:04:10.045\n" }
     expect run_command("replay tape -", input: "") == CommandResult { stdout: "0:00:00.000\n" }
@@ -397,15 +395,13 @@ test "replay makes every visit as it's listed, and waits for a cartridge" with s
 }
 
 test "a catalogue with bad labels is refused, with the line's number" with scenarios {
-  with_tool(() => {
-    command = "{each("plan", "replay")} tape -"
-    write_file(
-      "tape",
-      "# our archive\na.tif\t0\t10\tICE001\nb.tif\t10\t10\tICE001\nc.tif\t20\t10\n",
-    )
+  command = "{each("plan", "replay")} tape -"
+  with_tape("# our archive\na.tif\t0\t10\tICE001\nb.tif\t10\t10\tICE001\nc.tif\t20\t10\n", () => {
     expect run_command(command, input: "a.tif\n")
       == refusal(1, "tape, line 4: the first file has a cartridge's label, and this one has none")
-    write_file("tape", "a.tif\t0\t10\tICE001\nINDEX\t10\t10\tICE001\nc.tif\t0\t10\tINDEX\n")
+  })
+
+  with_tape("a.tif\t0\t10\tICE001\nINDEX\t10\t10\tICE001\nc.tif\t0\t10\tINDEX\n", () => {
     expect run_command(command, input: "a.tif\n")
       == refusal(1, "tape, line 3: a cartridge's label is also a file's name")
   })
@@ -432,8 +428,7 @@ const shelved_cores = """
   """
 
 test "a folder's plan has a line for each of its files" with scenarios {
-  with_tool(() => {
-    write_file("tape", cores)
+  with_tape(cores, () => {
     expected = """
       # name\twrap\toffset\thop_ms
       vostok/core-1/raw/b.tif\t0\t1000\t2000
@@ -452,8 +447,7 @@ test "a folder's plan has a line for each of its files" with scenarios {
 }
 
 test "a plan reads overlapping folders' files once, and replay each time" with scenarios {
-  with_tool(() => {
-    write_file("tape", cores)
+  with_tape(cores, () => {
     list = "vostok/core-1/a.tif\r\nlaw/\trestore/\r\nvostok/core-1/raw/\r\nvostok/core-1/\r\n"
     expected = """
       # name\twrap\toffset\thop_ms
@@ -482,16 +476,14 @@ test "replay reads each folder's stretch through" with scenarios {
     }
   }
 
-  with_tool(() => {
-    write_file("tape", text)
+  with_tape(text, () => {
     expect run_command("replay tape -", input: "s3/\ns2/\ns1/\ns4/\n")
       == CommandResult { stdout: "0:08:17.500\n" }
   })
 }
 
 test "a folder's files can be on any cartridge" with scenarios {
-  with_tool(() => {
-    write_file("tape", shelved_cores)
+  with_tape(shelved_cores, () => {
     expected = """
       # name\twrap\toffset\thop_ms
       # ICE002 in drive 1 from 0:00:00.000 to 0:02:55.350
@@ -513,8 +505,7 @@ test "a folder's files can be on any cartridge" with scenarios {
 }
 
 test "a folder with no files, or with no last slash, is refused" with scenarios {
-  with_tool(() => {
-    write_file("tape", cores)
+  with_tape(cores, () => {
     command = "{each("plan", "replay")} tape -"
     expect run_command(command, input: "# two cores\nvostok/core-1/\nVostok/core-10/\n")
       == refusal(1, "standard input, line 3: the catalogue has no file in this folder")
@@ -524,22 +515,22 @@ test "a folder with no files, or with no last slash, is refused" with scenarios 
 }
 
 test "a folder after a tab is refused" with scenarios {
-  with_tool(() => {
-    command = "{each("plan", "replay")} tape -"
-    reason = "a folder is named after a tab, and each folder needs its own line"
-    write_file("tape", cores)
+  command = "{each("plan", "replay")} tape -"
+  reason = "a folder is named after a tab, and each folder needs its own line"
+  with_tape(cores, () => {
     expect run_command(command, input: "vostok/core-1/\tvostok/core-10/\n")
       == refusal(1, "standard input, line 1: {reason}")
-    write_file("tape", shelved_cores)
+  })
+
+  with_tape(shelved_cores, () => {
     expect run_command(command, input: "neem/\n\nneem/core-7/a.tif\tlaw/\n")
       == refusal(1, "standard input, line 3: {reason}")
   })
 }
 
 test "a plan replays in its time when a file has its folder's name" with scenarios {
-  with_tool(() => {
-    label = each("", "\tT1")
-    write_file("tape", "core/a\t9000\t10{label}\ncore/\t60000\t10{label}\n")
+  label = each("", "\tT1")
+  with_tape("core/a\t9000\t10{label}\ncore/\t60000\t10{label}\n", () => {
     printed = run_command("plan tape -", input: "core/\n").stdout
     reads = printed.lines().filter(line => line.starts_with("core/"))
     expect reads.map(line => line.cut('\t').0) == ["core/a", "core/"]
@@ -551,8 +542,7 @@ test "a plan replays in its time when a file has its folder's name" with scenari
 }
 
 test "a plan's line asks for its file alone, even with notes after it" with scenarios {
-  with_tool(() => {
-    write_file("tape", "core/\t0\t10\ncore/a\t100\t7\n")
+  with_tape("core/\t0\t10\ncore/a\t100\t7\n", () => {
     noted = """
       # name\twrap\toffset\thop_ms
       core/\t0\t0\t0\tchecked
@@ -605,8 +595,7 @@ test "a list with folders gets the answer that its files' names get" (
     }
   }
 
-  with_tool(() => {
-    write_file("tape", catalogue.catalogue_text(files))
+  with_tape(catalogue.catalogue_text(files), () => {
     for command in ["plan --drives 2 tape -", "replay --drives 2 tape -"] {
       expect run_command(command, input: list)
         == CommandResult { stdout: run_command(command, input: written_out).stdout }
@@ -615,7 +604,7 @@ test "a list with folders gets the answer that its files' names get" (
 }
 
 test "there can be 1 to 64 drives" with scenarios {
-  with_tool(() => {
+  with_three_files(() => {
     ran = run_command(
       "{each("plan", "replay")} --drives {each("0", "65", "-1", "1.5", "two")} tape wanted"
     )
@@ -624,14 +613,14 @@ test "there can be 1 to 64 drives" with scenarios {
 }
 
 test "there can be 1 to 64 made-up cartridges" with scenarios {
-  with_tool(() => {
+  with_three_files(() => {
     ran = run_command("catalogue --cartridges {each("0", "65", "-1", "1.5", "two")}")
     expect ran.exit_code == 2 and ran.stdout == "" and ran.stderr.contains("--cartridges")
   })
 }
 
 test "help is printed like any other answer" with scenarios {
-  with_tool(() => {
+  with_three_files(() => {
     expected = """
       usage: tape-recall plan [options] CATALOGUE LIST
       order the listed files, and predict the time
@@ -644,7 +633,7 @@ test "help is printed like any other answer" with scenarios {
 }
 
 test "a reader that goes away ends the tool with 141" with scenarios {
-  with_tool(() => {
+  with_three_files(() => {
     process = start_command("replay tape wanted")
     process.close_output()
     expect process.wait_for_exit(1m) == 141
