@@ -40,6 +40,12 @@ test "sample picks files from the catalogue" with scenarios {
   })
 }
 
+test "sample can't pick more files than there are" with scenarios {
+  with_tape("a.tif\t100\t10\nb.tif\t500\t10\n", () => {
+    expect run_command("sample --count 3 tape") == refusal(1, "the catalogue has only 2 files")
+  })
+}
+
 test "there can be 1 to 64 drives" with scenarios {
   with_three_files(() => {
     ran = run_command(

@@ -100,6 +100,52 @@ test "visits go in the order that finishes soonest" with scenarios {
   })
 }
 
+test "nine visits go in label order if longest first would finish later" with scenarios {
+  tapes = """
+    a.tar\t0\t49000\tT1
+    b.tar\t0\t49000\tT2
+    c.tar\t0\t13000\tT3
+    d.tar\t0\t49000\tT4
+    e.tar\t0\t37000\tT5
+    f.tar\t0\t37000\tT6
+    g.tar\t0\t25000\tT7
+    h.tar\t0\t37000\tT8
+    i.tar\t0\t25000\tT9
+
+    """
+  with_tape(tapes, () => {
+    list = "c.tar\ng.tar\ni.tar\ne.tar\nf.tar\nh.tar\na.tar\nb.tar\nd.tar\n"
+    expected = """
+      # name\twrap\toffset\thop_ms
+      # T1 in drive 1 from 0:00:00.000 to 0:05:00.000
+      a.tar\t0\t0\t0
+      # T2 in drive 2 from 0:00:00.000 to 0:05:00.000
+      b.tar\t0\t0\t0
+      # T3 in drive 3 from 0:00:00.000 to 0:02:00.000
+      c.tar\t0\t0\t0
+      # T4 in drive 4 from 0:00:00.000 to 0:05:00.000
+      d.tar\t0\t0\t0
+      # T5 in drive 3 from 0:02:00.000 to 0:06:00.000
+      e.tar\t0\t0\t0
+      # T6 in drive 1 from 0:05:00.000 to 0:09:00.000
+      f.tar\t0\t0\t0
+      # T7 in drive 2 from 0:05:00.000 to 0:08:00.000
+      g.tar\t0\t0\t0
+      # T8 in drive 4 from 0:05:00.000 to 0:09:00.000
+      h.tar\t0\t0\t0
+      # T9 in drive 3 from 0:06:00.000 to 0:09:00.000
+      i.tar\t0\t0\t0
+
+      # 9 files        mounts      winding      reading       finish
+      # this plan           9  0:11:27.000  0:16:03.000  0:09:00.000
+      # address order       9  0:11:27.000  0:16:03.000  0:09:00.000
+      # request order       9  0:11:27.000  0:16:03.000  0:11:00.000
+
+      """
+    expect run_command("plan --drives 4 tape -", input: list) == CommandResult { stdout: expected }
+  })
+}
+
 test "request order is the plan if a second visit makes it sooner" with scenarios {
   tapes = """
     a1.tar\t0\t100000\tA
@@ -127,6 +173,22 @@ test "request order is the plan if a second visit makes it sooner" with scenario
 
       """
     expect run_command("plan --drives 2 tape -", input: "a1.tar\nb.tar\nc.tar\na2.tar\n")
+      == CommandResult { stdout: expected }
+  })
+}
+
+test "an empty list still gets a library's columns" with scenarios {
+  with_tape("a.tif\t0\t10\tICE001\n", () => {
+    expected = """
+      # name\twrap\toffset\thop_ms
+
+      # 0 files        mounts      winding      reading       finish
+      # this plan           0  0:00:00.000  0:00:00.000  0:00:00.000
+      # address order       0  0:00:00.000  0:00:00.000  0:00:00.000
+      # request order       0  0:00:00.000  0:00:00.000  0:00:00.000
+
+      """
+    expect run_command("plan --drives 2 tape -", input: "# nothing today\n\n")
       == CommandResult { stdout: expected }
   })
 }

@@ -26,6 +26,47 @@ test "plan prints the order, and its time beside the simpler orders'" with scena
   })
 }
 
+test "a file may run over the edge of a band, and one file is counted as one" with scenarios {
+  with_tape("edge.tif\t2599960\t100\n", () => {
+    expected = """
+      # name\twrap\toffset\thop_ms
+      edge.tif\t51\t40\t3080
+
+      # 1 file             winding      reading        total
+      # this plan      0:00:10.700  0:00:05.300  0:00:16.000
+      # address order  0:00:10.700  0:00:05.300  0:00:16.000
+      # request order  0:00:10.700  0:00:05.300  0:00:16.000
+
+      """
+    expect run_command("plan tape -", input: "edge.tif\n") == CommandResult { stdout: expected }
+  })
+}
+
+test "of two files at one address, the plan reads the short one first" with scenarios {
+  tapes = """
+    short.tif\t1000\t10
+    long.tar\t1000\t30000
+    home.tif\t269000\t30500
+
+    """
+  with_tape(tapes, () => {
+    expected = """
+      # name\twrap\toffset\thop_ms
+      short.tif\t0\t1000\t2000
+      long.tar\t0\t1000\t5020
+      home.tif\t5\t31000\t3000
+
+      # 3 files            winding      reading        total
+      # this plan      0:00:14.020  0:03:01.530  0:03:15.550
+      # address order  0:02:13.980  0:03:01.530  0:05:15.510
+      # request order  0:02:21.020  0:03:01.530  0:05:22.550
+
+      """
+    expect run_command("plan tape -", input: "home.tif\nlong.tar\nshort.tif\n")
+      == CommandResult { stdout: expected }
+  })
+}
+
 test "replay times the reads as they're listed" with scenarios {
   with_three_files(() => {
     expect run_command("replay tape wanted") == CommandResult { stdout: "0:00:20.250\n" }

@@ -16,6 +16,21 @@ test "bad input is refused, and nothing is printed" with scenarios {
   })
 }
 
+test "a list is refused for a CR alone, even in a comment" with scenarios {
+  with_tape("a.tif\t100\t10\nb.tif\t500\t10\n", () => {
+    reason = "a line has to end with LF or CR LF, and not with CR alone, NUL or the like"
+    expect run_command("plan tape -", input: "a.tif\n# and also\rb.tif\n")
+      == refusal(1, "standard input, line 2: {reason}")
+  })
+}
+
+test "a file past the end of the tape is refused, even if it isn't asked for" with scenarios {
+  with_tape("a.tif\t10399990\t10\nb.tif\t10399990\t11\n", () => {
+    expect run_command("replay tape -", input: "a.tif\n")
+      == refusal(1, "tape, line 2: the file runs past the end of the tape")
+  })
+}
+
 test "a catalogue with bad labels is refused, with the line's number" with scenarios {
   command = "{each("plan", "replay")} tape -"
   with_tape("# our archive\na.tif\t0\t10\tICE001\nb.tif\t10\t10\tICE001\nc.tif\t20\t10\n", () => {
