@@ -41,6 +41,13 @@ pub fn scattered(count: Size, seed: Int) -> List<File> {
   List.filled_by(count, _ => file_at(rng.below(tape.capacity - 100), 100))
 }
 
+// The plain version of `plan.first_mentions`.
+pub fn once_each(files: [File]) -> List<File> {
+  var firsts = List<File>()
+  for file in files { firsts.push_unique(file) }
+  firsts
+}
+
 // Panics unless each turn is given to exactly one file.
 pub fn in_turn(files: [File], turn_of: [Int]) -> List<File> {
   List.filled_by(

@@ -11,20 +11,20 @@ test "a folder has the names that begin with it, at any depth" {
 
 // Names made of these share their beginnings, and may begin or end with a slash or have two
 // together.
-table Piece | text: Str {
-  slash     | "/"
-  letter    | "a"
-  accent    | "é"
+table Symbol | text: Str {
+  slash      | "/"
+  letter     | "a"
+  accent     | "é"
 }
 
-fn drawn_name(pieces: [Piece]) -> Text { pieces.first_items(4).map(piece => piece.text).join("") }
+fn spelled(symbols: [Symbol]) -> Text { symbols.first_items(4).map(symbol => symbol.text).join("") }
 
 test "the index agrees with a search of every name" (
-  name_pieces: List<List<Piece>>,
-  folder_pieces: List<List<Piece>>,
+  drawn_names: List<List<Symbol>>,
+  drawn_folders: List<List<Symbol>>,
 ) {
-  by_name = named(name_pieces.map(pieces => drawn_name(pieces)))
-  folders = folder_pieces.map(pieces => "{drawn_name(pieces)}/")
+  by_name = named(drawn_names.map(symbols => spelled(symbols)))
+  folders = drawn_folders.map(symbols => "{spelled(symbols)}/")
   found = index(folders.map(folder => folder[..]), by_name)
   for folder in folders {
     var expected = List<Int>()

@@ -1,5 +1,5 @@
 import random
-import ./fixtures { FewDrives, Shelved, file_on, scattered }
+import ./fixtures { FewDrives, Shelved, file_on, once_each, scattered }
 import ./tape { Label }
 
 fn labels(schedule: Schedule) -> List<Label> { schedule.visits.map(visit => visit.cartridge) }
@@ -7,20 +7,19 @@ fn labels(schedule: Schedule) -> List<Label> { schedule.visits.map(visit => visi
 fn check_rules(requested: [File], drives: DriveCount) {
   planned = LibraryPlan.new(requested, drives)
   chosen = planned.chosen
-  var once_each = List<File>()
-  for file in requested { once_each.push_unique(file) }
-  expect chosen.order.size == once_each.size and Set.of(chosen.order) == Set.of(once_each)
+  by_request = once_each(requested)
+  expect chosen.order.size == by_request.size and Set.of(chosen.order) == Set.of(by_request)
 
-  by_address = once_each.sorted_by(file => file.address).sorted_by(file => file.cartridge)
-  expect planned.by_request == library.replay(once_each, drives)
+  by_address = by_request.sorted_by(file => file.address).sorted_by(file => file.cartridge)
+  expect planned.by_request == library.replay(by_request, drives)
   expect planned.by_address == library.replay(by_address, drives)
   expect chosen == library.replay(chosen.order, drives)
-  for other in [once_each, by_address, requested.list()] {
+  for other in [by_request, by_address, requested.list()] {
     expect chosen.finish_ms <= library.replay(other, drives).finish_ms
   }
 
   // Each cartridge has one visit, with its own plan's route, unless request order is sooner.
-  lined_up = library.replay(one_visit_each(once_each, drives), drives)
+  lined_up = library.replay(one_visit_each(by_request, drives), drives)
   is_request_sooner = planned.by_request.finish_ms < lined_up.finish_ms
   expect chosen == if is_request_sooner { planned.by_request } else { lined_up }
   expect labels(lined_up).sorted() == Set.of(requested.map(file => file.cartridge)).keys().sorted()

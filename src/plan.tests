@@ -1,5 +1,5 @@
 import random
-import ./fixtures { Crowded, file_at }
+import ./fixtures { Crowded, file_at, once_each }
 
 // The spec's three rules, judged by the drive and not by the planner's own figures.
 fn check_rules(requested: [File]) {
@@ -12,10 +12,9 @@ fn check_rules(requested: [File]) {
     expect route.ms == drive.replay(route.order)
   }
 
-  var once_each = List<File>()
-  for file in requested { once_each.push_unique(file) }
-  expect plan.by_request.order == once_each
-  expect plan.by_address.order == once_each.sorted_by(file => file.address)
+  by_request = once_each(requested)
+  expect plan.by_request.order == by_request
+  expect plan.by_address.order == by_request.sorted_by(file => file.address)
   expect drive.replay(order) <= drive.replay(requested)
   expect drive.replay(order) <= drive.replay(plan.by_request.order)
   expect drive.replay(order) <= drive.replay(plan.by_address.order)

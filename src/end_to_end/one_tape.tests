@@ -4,7 +4,7 @@ import ../catalogue
 import ../clock
 import ../cost
 import ../drive
-import ../fixtures { Crowded }
+import ../fixtures { Crowded, once_each }
 import ../main { with_tape, with_three_files }
 import ../tape { File }
 
@@ -26,7 +26,7 @@ test "plan prints the order, and its time beside the simpler orders'" with scena
   })
 }
 
-test "a file may run over the edge of a band, and one file is counted as one" with scenarios {
+test "a plan for one file, which runs over the edge of a band" with scenarios {
   with_tape("edge.tif\t2599960\t100\n", () => {
     expected = """
       # name\twrap\toffset\thop_ms
@@ -132,23 +132,22 @@ test "each row of a printed plan is right, for any catalogue" (
 ) with scenarios {
   files = drawn_files(entries)
   wanted = if files.is_empty() { files } else { picks.map(pick => files[Int(pick) % files.size]) }
-  var once_each = List<File>()
-  for file in wanted { once_each.push_unique(file) }
+  by_request = once_each(wanted)
 
   with_tape(catalogue.catalogue_text(files), () => {
     printed = run_command("plan tape -", input: catalogue.list_text(wanted)).stdout
     lines = printed.lines()
-    count = once_each.size
+    count = by_request.size
     expect lines.size == count + 6
 
     order = lines[1..=count].map(
       line => files.first_where(file => line.starts_with("{file.name}\t"))
         else panic("no such file")
     )
-    expect Set.of(order) == Set.of(once_each)
+    expect Set.of(order) == Set.of(by_request)
     check_row(lines[count + 3], "this plan", order)
-    check_row(lines[count + 4], "address order", once_each.sorted_by(file => file.address))
-    check_row(lines[count + 5], "request order", once_each)
+    check_row(lines[count + 4], "address order", by_request.sorted_by(file => file.address))
+    check_row(lines[count + 5], "request order", by_request)
     expect run_command("replay tape -", input: printed).stdout
       == "{clock.text(drive.replay(order))}\n"
   })
