@@ -1,6 +1,7 @@
 #!/bin/sh
 # Plans a thousand files that lie as the made-up tape's never do, with the built program, $PROGRAM.
 set -eu
+. "$(dirname "$0")/helpers.sh"
 
 # File i, from 0 to 999, has the address $3 and the size $4, which are awk expressions. The plan has
 # to wind for less than $2 minutes. Each takes 2 or 3 seconds, and the limit allows for a slow or
@@ -12,8 +13,8 @@ check_tape() {
 
   cut -f 1 tape | sort > expected
   grep '^f' plan | cut -f 1 | sort | cmp - expected
-  [ "$("$PROGRAM" replay tape plan)" = "$(awk '/^# this plan/ { print $6 }' plan)" ]
-  [ "$(awk '/^# this plan/ { split($4, time, ":"); print time[1] * 60 + time[2] }' plan)" -lt "$2" ]
+  [ "$("$PROGRAM" replay tape plan)" = "$(printed 'this plan' total)" ]
+  [ "$(printed_ms 'this plan' winding)" -lt $(($2 * 60000)) ]
 }
 
 # Every hop ties, and costs two reversals, so no order is better than another.

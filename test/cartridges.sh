@@ -1,13 +1,9 @@
 #!/bin/sh
 # Plans recalls from made-up cartridges with the built program, $PROGRAM, and replays what it prints.
 set -eu
+. "$(dirname "$0")/helpers.sh"
 
 tab=$(printf '\t')
-
-# Prints a row's finish from the plan's comparison.
-printed() { awk -v row="# $1 " 'index($0, row) == 1 { print $7 }' plan; }
-
-ms() { echo "$1" | awk -F '[:.]' '{ printf "%.0f\n", (($1 * 60 + $2) * 60 + $3) * 1000 + $4 }'; }
 
 # Makes up $1 cartridges, and asks for a thousand files from them.
 make_up() {
@@ -26,22 +22,17 @@ check_plan() {
   awk -v OFS="$tab" '/^# ICE/ { label = $2 } /^[^#]/ { print $1, label }' plan | sort | cmp - expected
 
   # A visit begins once its drive and its cartridge have ended their last.
-  awk 'function ms(time,  part) {
-      split(time, part, /[:.]/)
-      return ((part[1] * 60 + part[2]) * 60 + part[3]) * 1000 + part[4]
-    }
-    /^# ICE/ {
-      if (ms($7) < busy[$2] || ms($7) < busy[$5]) exit 1
-      busy[$2] = busy[$5] = ms($9)
-    }' plan
+  grep '^# ICE' plan | while read -r _ label _ _ drive _ from _ to; do
+    echo "$label $drive $(ms "$from") $(ms "$to")"
+  done | awk '$3 < busy[$1] || $3 < busy[$2] { exit 1 } { busy[$1] = busy[$2] = $4 }'
 
   # The wanted files' own lines are enough of a catalogue, and are much quicker to read.
-  [ "$("$PROGRAM" replay --drives "$1" by_address plan)" = "$(printed 'this plan')" ]
-  [ "$("$PROGRAM" replay --drives "$1" by_address by_address)" = "$(printed 'address order')" ]
-  [ "$("$PROGRAM" replay --drives "$1" by_address wanted)" = "$(printed 'request order')" ]
+  [ "$("$PROGRAM" replay --drives "$1" by_address plan)" = "$(printed 'this plan' finish)" ]
+  [ "$("$PROGRAM" replay --drives "$1" by_address by_address)" = "$(printed 'address order' finish)" ]
+  [ "$("$PROGRAM" replay --drives "$1" by_address wanted)" = "$(printed 'request order' finish)" ]
 
-  [ "$(ms "$(printed 'this plan')")" -le "$(ms "$(printed 'address order')")" ]
-  [ "$(ms "$(printed 'this plan')")" -le "$(ms "$(printed 'request order')")" ]
+  [ "$(printed_ms 'this plan' finish)" -le "$(printed_ms 'address order' finish)" ]
+  [ "$(printed_ms 'this plan' finish)" -le "$(printed_ms 'request order' finish)" ]
 }
 
 # Each plan takes a second or two. The limits leave room for a slow or busy machine.

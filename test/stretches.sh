@@ -1,23 +1,19 @@
 #!/bin/sh
 # Plans a thousand files that come in stretches of neighbours, with the built program, $PROGRAM.
 set -eu
-
-ms() { echo "$1" | awk -F '[:.]' '{ printf "%.0f\n", (($1 * 60 + $2) * 60 + $3) * 1000 + $4 }'; }
-
-# Prints one of the plan's times in milliseconds. Column 4 is the winding, and 5 is the reading.
-printed_ms() { ms "$(awk -v column="$1" '/^# this plan/ { print $column }' plan)"; }
+. "$(dirname "$0")/helpers.sh"
 
 # This takes about 2 seconds. The limit leaves room for a slow or busy machine.
 make_plan() { timeout 15 "$PROGRAM" plan tape wanted > plan; }
 
 # The plan may wind for at most 10% more than $1 milliseconds.
 check_winding() {
-  echo "it winds for $(printed_ms 4) ms, where $1 would do"
-  [ $((10 * $(printed_ms 4))) -le $((11 * $1)) ]
+  echo "it winds for $(printed_ms 'this plan' winding) ms, where $1 would do"
+  [ $((10 * $(printed_ms 'this plan' winding))) -le $((11 * $1)) ]
 }
 
-# Asks for $1 stretches of $2 files, beginning every $3 files, and for one file in $4 of each. They
-# could wind for $5.
+# Asks for $1 stretches of $2 files, beginning every $3 files, and for one file in $4 of each. With
+# each stretch planned as one file and then read through, they wind for $5.
 check_scans() {
   grep -v '^# ' tape | awk -v count="$1" -v size="$2" -v apart="$3" -v step="$4" \
     '{ i = NR - 1 } i < count * apart && i % apart < size && i % step == 0 { print $1 }' > wanted
@@ -32,12 +28,12 @@ check_scans 50 20 2000 1 0:05:36.194
 check_scans 10 100 10000 1 0:01:55.380
 check_scans 10 200 10000 2 0:05:34.724
 
-# Plans every file on the tape, which may wind for at most $1.
-check_whole_tape() {
+# Asks for all of the thousand files in `tape`, which may wind for at most $1.
+check_every_file() {
   cp tape wanted
   make_plan
-  echo "it winds for $(printed_ms 4) ms, and may for $(ms "$1")"
-  [ "$(printed_ms 4)" -le "$(ms "$1")" ]
+  echo "it winds for $(printed_ms 'this plan' winding) ms, and may for $(ms "$1")"
+  [ "$(printed_ms 'this plan' winding)" -le "$(ms "$1")" ]
 }
 
 # Writes $1 stretches of five files of $2 blocks to `tape`, and each as one file to `spans`. They
@@ -52,20 +48,21 @@ space_evenly() {
   }' > tape
 }
 
-# These stretches lie a wrap apart. The first are of the made-up scans.
+# These stretches lie a wrap apart, and the first are of the made-up scans. Each limit is 10% more
+# than they wound for, when it was set, with each stretch planned as one file and read through.
 "$PROGRAM" catalogue |
   awk 'NR > 1 && count < 1000 && $2 >= 1000 + int(count / 5) * 50000 { print; count++ }' > tape
-check_whole_tape 0:27:28.979
+check_every_file 0:27:28.979
 space_evenly 200 100 50000 0
-check_whole_tape 0:27:35.500
+check_every_file 0:27:35.500
 space_evenly 200 2 50000 3644
-check_whole_tape 0:23:48.178
+check_every_file 0:23:48.178
 
-# Draws up to a thousand wanted files, in stretches of $1 to $2 files, of which at least half are
-# wanted. They have up to $3 blocks, with gaps of up to $4. It writes them to `tape`, each stretch as
-# one file to `spans`, and their names in no order to `wanted`.
+# From the seed $1, draws up to a thousand wanted files, in stretches of $2 to $3 files, of which at
+# least half are wanted. They have up to $4 blocks, with gaps of up to $5. It writes them to `tape`,
+# each stretch as one file to `spans`, and their names in no order to `wanted`.
 draw() {
-  awk -v state="$seed" -v fewest="$1" -v most="$2" -v largest="$3" -v widest="$4" '
+  awk -v state="$1" -v fewest="$2" -v most="$3" -v largest="$4" -v widest="$5" '
     # Unlike rand(), this is the same in every awk.
     function between(low, high) {
       state = state * 48271 % 2147483647
@@ -106,19 +103,22 @@ check_against_spans() {
     tape span_plan > read_through
   [ "$(wc -l < read_through)" -eq "$(wc -l < wanted)" ]
   make_plan
-  check_winding $(($(ms "$("$PROGRAM" replay tape read_through)") - $(printed_ms 5)))
+  total_ms=$(ms "$("$PROGRAM" replay tape read_through)")
+  check_winding $((total_ms - $(printed_ms 'this plan' reading)))
 }
 
 check_drawn() {
-  seed=$((seed + 1))
-  echo "seed $seed: $*"
+  echo "drawn: $*"
   draw "$@"
   check_against_spans
 }
 
 seed=0
 for files in '5 5' '180 0' '1500 0'; do
-  for sizes in '5 8' '10 40' '5 200'; do check_drawn $sizes $files; done
+  for sizes in '5 8' '10 40' '5 200'; do
+    seed=$((seed + 1))
+    check_drawn $seed $sizes $files
+  done
 done
 
 # Evenly spaced stretches lie side by side in a few crowds, where many hops tie. Of each stretch,
@@ -132,9 +132,12 @@ check_spaced() {
 }
 
 check_spaced 174 120 60000 0 01234
+
+# A pseudo-random number picks each list's count of stretches, size of file and first address.
+number=9
 for apart in 25000 50000 50001 60000; do
   for files in 01234 024; do
-    seed=$((seed * 48271 % 2147483647))
-    check_spaced $((130 + seed % 43)) $((1 + seed % 59)) "$apart" $((seed % 50000)) "$files"
+    number=$((number * 48271 % 2147483647))
+    check_spaced $((130 + number % 43)) $((1 + number % 59)) "$apart" $((number % 50000)) "$files"
   done
 done
