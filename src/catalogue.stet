@@ -9,14 +9,12 @@ part look_up_proofs
 import ./folders
 import ./lines as text_lines
 import ./tape { Address, BlockCount, File, Label }
+import ./limits
 
 const byte_order_mark = "\u{feff}"
 
 // Every plan begins with this line, and no catalogue may.
 pub const plan_heading = "# name\twrap\toffset\thop_ms"
-
-// A list's folders may come to this many files, counting repeats.
-const most_folder_files = 10_000_000
 
 pub type Catalogue { by_name: Map<Text, File>, labels: Set<Text> }
   claim every name, file in @by_name { file.name == name and can_be_listed(name) }
@@ -64,7 +62,7 @@ pub table Problem | message: Str {
 pub data BadLine { number: Int, problem: Problem }
 
 pub fn Catalogue.parse(text: Str) -> Catalogue {
-  proved require text.size <= tape.most_files
+  proved require text.size <= limits.most_files
   claim terminates
 
   // Each line gives one file, with the name, address, size and label that it says, and there are
@@ -123,7 +121,7 @@ pub fn Catalogue.parse(text: Str) -> Catalogue {
 }
 
 fn Catalogue.add(edit self, take file: File) {
-  proved require can_be_listed(file.name) and @contents().size < tape.most_files
+  proved require can_be_listed(file.name) and @contents().size < limits.most_files
   claim never panics
   claim succeeds == fits((old self).contents(), old file)
   claim if succeeds { @contents() == (old self).contents() + [old file] }
@@ -188,7 +186,7 @@ pub fn Catalogue.files(self) -> List<File> {
 
 // Returns the files that a list asks for, in its order, with a folder's in the catalogue's order.
 pub fn Catalogue.look_up(self, list: Str) -> List<File> {
-  proved require folder_count(list.lines()) <= tape.most_files
+  proved require folder_count(list.lines()) <= limits.most_files
   claim terminates
   claim if succeeds { result.size <= list.size + 10_000_000 }
 
@@ -230,7 +228,8 @@ pub fn Catalogue.look_up(self, list: Str) -> List<File> {
 
     invariant @are_at(positions, done.flat_map(earlier => @asked_for_by(earlier)))
     invariant folder_files == done.sum(earlier => @folder_size(earlier))
-    invariant 0 <= folder_files <= most_folder_files and positions.size <= index + folder_files
+    invariant 0 <= folder_files <= limits.most_folder_files
+      and positions.size <= index + folder_files
     invariant done.all(earlier => @is_good_request(earlier))
     invariant lines[..index].all(earlier => text_lines.is_one_line(earlier))
 
@@ -243,7 +242,7 @@ pub fn Catalogue.look_up(self, list: Str) -> List<File> {
     }
 
     folder_files += added
-    if folder_files > most_folder_files { fail BadLine { number, problem: :too_many_files } }
+    if folder_files > limits.most_folder_files { fail BadLine { number, problem: :too_many_files } }
   }
 
   prove every position in positions { 0 <= position < @by_name.size }
@@ -289,7 +288,7 @@ fn Catalogue.add_request(
 }
 
 fn Catalogue.index_folders(self, lines: [Str]) -> folders.Index {
-  proved require folder_count(lines) <= tape.most_files
+  proved require folder_count(lines) <= limits.most_files
   claim terminates
   claim every line in entries(lines) { @is_indexed(line, result) }
 

@@ -1,6 +1,7 @@
 // Prices a route from the tape's geometry, without running the drive.
 import ./drive
 import ./tape { File, Spot }
+import ./limits
 
 // It winds the length of the tape, reverses twice and changes band.
 pub const longest_hop_ms = tape.blocks_per_wrap * tape.wind_ms_per_block
@@ -39,7 +40,7 @@ pub fn read_ms(file: File) -> Int {
 
 // The part of a recall that no order can change.
 pub fn total_read_ms(files: [File]) -> Int {
-  proved require files.size <= tape.most_files
+  proved require files.size <= limits.most_files
   claim never panics
   claim result == reading_ms(files)
 
@@ -54,7 +55,7 @@ pub fn wrap_ends_ms(first: tape.Wrap, last: tape.Wrap) -> Int {
 
 // The time for a whole recall, from the load point and back to it.
 pub fn predict_ms(order: [File]) -> Int {
-  proved require order.size <= tape.most_files
+  proved require order.size <= limits.most_files
   claim never panics
   claim terminates
   claim result == recall_ms(order)
@@ -108,7 +109,7 @@ proof fn no_shortcut(from: Spot, via: Spot, to: Spot) {
 }
 
 pub proof fn the_drive_takes_the_predicted_time(order: [File]) {
-  require order.size <= tape.most_files
+  require order.size <= limits.most_files
   claim predict_ms(order) == drive.replay(order)
 }
 

@@ -2,12 +2,13 @@
 // does. Only its claims mention the planner's prices, so that each is a check on the other.
 import ./cost
 import ./tape { File, Offset, Spot, Wrap }
+import ./limits
 
 type Drive { head: Spot = tape.load_point, is_moving_outward: Bool = true, clock_ms: Int = 0 }
 
 // Reads the files in order and rewinds. Returns how many milliseconds that took.
 pub fn replay(order: [File]) -> Int {
-  proved require order.size <= tape.most_files
+  proved require order.size <= limits.most_files
   claim never panics
   claim terminates
   claim result == cost.recall_ms(order)
@@ -26,7 +27,7 @@ pub fn replay(order: [File]) -> Int {
 }
 
 // No recall gets this far, and the clock has room for much more.
-const latest_ms = 2 * tape.most_files * cost.longest_read_ms
+const latest_ms = 2 * limits.most_files * cost.longest_read_ms
 
 // The tape is moving the way that the wrap under the head is read.
 spec fn Drive.is_ready(self) -> Bool { @is_moving_outward == tape.runs_outward(@head.wrap) }

@@ -1,11 +1,12 @@
 // Finds the files in all of a list's folders with one pass over the catalogue.
 import ./tape { File }
+import ./limits
 
 // For each folder, the positions of its files in the catalogue, from first to last.
 pub type Index = Map<List<u8>, List<Int>>
 
 pub fn index(folders: [Str], by_name: Map<Text, File>) -> Index {
-  proved require folders.size <= tape.most_files
+  proved require folders.size <= limits.most_files
   proved require every folder in folders { folder.ends_with("/") }
   claim terminates
   claim every folder in folders { result.get(folder) == positions_in(folder, by_name.keys()) }

@@ -4,6 +4,7 @@ import ./cost
 import ./nearby { StartIndex }
 import ./tape { File }
 import ./tour { Leg, Tour, legs_of }
+import ./limits
 
 // A good route seldom follows a read with anything but one of its few cheapest hops.
 const candidates_per_stop = 8
@@ -34,7 +35,7 @@ data Daring { hops: u8, extra_ms: u32 = 0, roaming_percent: u8 = 0 }
 
 // Starts from the order given. Returns each file's new turn, where 0 is read first.
 pub fn turns(files: [File]) -> List<Int> {
-  proved require files.size <= tape.most_files
+  proved require files.size <= limits.most_files
   claim never panics
   claim terminates
   claim result.size == files.size
@@ -49,7 +50,7 @@ pub fn turns(files: [File]) -> List<Int> {
 
 // The same for the pieces of a route, each of which is moved whole.
 pub fn piece_turns(pieces: [Leg]) -> List<Int> {
-  proved require pieces.size <= tape.most_files
+  proved require pieces.size <= limits.most_files
   claim never panics
   claim terminates
   claim result.size == pieces.size
@@ -63,7 +64,7 @@ pub fn piece_turns(pieces: [Leg]) -> List<Int> {
 
 // The time to wind from where an average leg starts to where it ends.
 fn average_length_ms(legs: [Leg]) -> u32 {
-  proved require legs.size <= tape.most_files
+  proved require legs.size <= limits.most_files
   claim never panics
   claim result <= cost.longest_hop_ms
 
@@ -72,7 +73,7 @@ fn average_length_ms(legs: [Leg]) -> u32 {
 }
 
 fn search(legs: [Leg], rounds: Rounds, daring: Daring) -> List<Int> {
-  proved require legs.size <= tape.most_files
+  proved require legs.size <= limits.most_files
   claim never panics
   claim result.size == legs.size
   claim Tour.best_join.calls.size
@@ -97,7 +98,7 @@ fn candidates_of(tour: Tour) -> List<List<Size>> {
 // Makes every relocation that saves time, until none is left or the passes run out.
 fn descend(edit tour: Tour, candidates: [List<Size>]) {
   proved require are_stops(candidates, tour.stop_count())
-  proved require tour.stop_count() <= tape.most_files + 1
+  proved require tour.stop_count() <= limits.most_files + 1
   claim never panics
   claim tour.stop_count() == old tour.stop_count()
   claim Tour.best_join.calls.size <= most_passes * candidates_per_stop * candidates.size
@@ -122,7 +123,7 @@ fn descend(edit tour: Tour, candidates: [List<Size>]) {
 // tolerated shrinks to nothing. It ends with the fastest tour that it had between rounds.
 fn anneal(edit tour: Tour, candidates: [List<Size>], rounds: Rounds, daring: Daring) {
   proved require are_stops(candidates, tour.stop_count())
-  proved require tour.stop_count() <= tape.most_files + 1
+  proved require tour.stop_count() <= limits.most_files + 1
   claim never panics
   claim tour.stop_count() == old tour.stop_count()
   claim Tour.best_join.calls.size <= rounds * candidates.size

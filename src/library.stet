@@ -2,6 +2,7 @@
 import ./cost
 import ./drive
 import ./tape { File, Label }
+import ./limits
 
 const mount_ms = 30_000
 const put_away_ms = 20_000
@@ -23,7 +24,7 @@ pub type Schedule {
   pub readonly reading_ms: Int,
   pub readonly finish_ms: Int,
 }
-  claim @order.size <= tape.most_files
+  claim @order.size <= limits.most_files
   // The visits are the order's runs, so each read is made once, and on its own cartridge.
   claim @visits.map(visit => visit.reads) == runs_of(@order)
   claim @visits.flat_map(visit => visit.reads) == @order
@@ -37,7 +38,7 @@ pub type Schedule {
   claim 0 <= @finish_ms == last_end_ms(@visits, _ => true)
 
 pub fn replay(order: [File], drives: DriveCount) -> Schedule {
-  proved require order.size <= tape.most_files
+  proved require order.size <= limits.most_files
   claim never panics
   claim terminates
   claim result.order == order
@@ -83,7 +84,7 @@ pub fn replay(order: [File], drives: DriveCount) -> Schedule {
 }
 
 pub fn visit_ms(reads: [File]) -> Int {
-  proved require 1 <= reads.size <= tape.most_files
+  proved require 1 <= reads.size <= limits.most_files
   claim never panics
   claim result == 30_000 + cost.recall_ms(reads) + 20_000
   claim 0 <= result <= longest_visit_ms * reads.size

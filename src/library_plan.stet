@@ -3,11 +3,12 @@ import ./library { DriveCount, Schedule }
 import ./lineup
 import ./plan { Plan }
 import ./tape { File }
+import ./limits
 
 pub data LibraryPlan { chosen: Schedule, by_address: Schedule, by_request: Schedule }
 
 pub fn LibraryPlan.new(requested: [File], drives: DriveCount) -> LibraryPlan {
-  proved require requested.size <= tape.most_files
+  proved require requested.size <= limits.most_files
   claim never panics
   claim terminates
 
@@ -38,7 +39,8 @@ pub fn LibraryPlan.new(requested: [File], drives: DriveCount) -> LibraryPlan {
 }
 
 fn one_visit_each(wanted: [File], drives: DriveCount) -> List<File> {
-  proved require wanted.size <= tape.most_files and every file: File { wanted.count_of(file) <= 1 }
+  proved require wanted.size <= limits.most_files
+    and every file: File { wanted.count_of(file) <= 1 }
   claim never panics
   claim terminates
   claim is_permutation(result, wanted)

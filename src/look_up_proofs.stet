@@ -1,6 +1,8 @@
 // Why `Catalogue.look_up` finds just the files that a list asks for.
 part of catalogue
 
+import ./limits
+
 // The index has the files of every folder on the line.
 spec fn Catalogue.is_indexed(self, line: [u8], by_folder: folders.Index) -> Bool {
   every column in line.parts('\t') {
@@ -97,8 +99,8 @@ proof fn a_line_reads_back(known: Catalogue, line: Str, file: File) {
 // A list of a catalogue's files leads back to those files.
 pub proof fn a_list_reads_back(known: Catalogue, files: [File], list: Str) {
   require is_list_of(list.lines(), files), every file in files { known.has(file) }
-  require files.size <= tape.most_files
-  claim folder_count(list.lines()) <= tape.most_files and known.look_up(list) == files
+  require files.size <= limits.most_files
+  claim folder_count(list.lines()) <= limits.most_files and known.look_up(list) == files
 
   requests = entries(list.lines())
   prove every at, line in requests {
@@ -119,7 +121,7 @@ pub proof fn a_list_reads_back(known: Catalogue, files: [File], list: Str) {
 pub proof fn notes_change_no_read(known: Catalogue, files: [File], list: Str, noted: Str) {
   require is_list_of(list.lines(), files), every file in files { known.has(file) }
   require adds_only_notes(entries(noted.lines()), entries(list.lines()))
-  require folder_count(noted.lines()) <= tape.most_files
+  require folder_count(noted.lines()) <= limits.most_files
   claim if known.look_up(noted) returns reads { reads == files }
 
   requests = entries(noted.lines())

@@ -18,9 +18,7 @@ import ./plan { Plan }
 import ./report
 import ./tape { File }
 import ./tour { Tour }
-
-// A file takes at least a byte to name, so this limit keeps the count of files within theirs.
-const most_input_bytes = 4_000_000_000
+import ./limits
 
 // Orders the reads of a tape recall so that the drive spends little time winding.
 type Command =
@@ -152,7 +150,7 @@ fn run(command: Command) -> Text {
 }
 
 fn plan_output(known: Catalogue, requested: [File]) -> Text {
-  proved require requested.size <= tape.most_files and every file in requested { known.has(file) }
+  proved require requested.size <= limits.most_files and every file in requested { known.has(file) }
   claim terminates
   claim Tour.best_join.calls.size <= 10_000_000 + 16_000 * (requested.size + 1)
 
@@ -161,7 +159,7 @@ fn plan_output(known: Catalogue, requested: [File]) -> Text {
     and keeps_the_rules(result.lines(), order, requested, Plan.new(requested).by_address.order)
 
   // It can't be mistaken for a catalogue.
-  claim if result.size <= most_input_bytes { Catalogue.parse(result) fails }
+  claim if result.size <= limits.most_input_bytes { Catalogue.parse(result) fails }
 
   planned = Plan.new(requested)
   text = report.plan_text(planned)
@@ -188,7 +186,7 @@ spec fn keeps_the_rules(
 }
 
 fn library_plan_output(known: Catalogue, requested: [File], drives: DriveCount) -> Text {
-  proved require requested.size <= tape.most_files and every file in requested { known.has(file) }
+  proved require requested.size <= limits.most_files and every file in requested { known.has(file) }
   claim terminates
 
   // The text shows the plan that LibraryPlan.new makes its claims of. Read back as `replay` would
@@ -198,7 +196,7 @@ fn library_plan_output(known: Catalogue, requested: [File], drives: DriveCount) 
   claim known.look_up(result) returns order and library.replay(order, drives) == made.chosen
 
   // It can't be mistaken for a catalogue.
-  claim if result.size <= most_input_bytes { Catalogue.parse(result) fails }
+  claim if result.size <= limits.most_input_bytes { Catalogue.parse(result) fails }
 
   planned = LibraryPlan.new(requested, drives)
   text = library_report.plan_text(planned)
@@ -225,7 +223,7 @@ fn read_catalogue(file: cli.File) -> Catalogue {
 
 fn read_list(known: Catalogue, list: cli.FileOrDash) -> List<File> {
   claim if succeeds {
-    result.size <= tape.most_files and every file in result { known.has(file) }
+    result.size <= limits.most_files and every file in result { known.has(file) }
   }
 
   claim if succeeds {
@@ -239,12 +237,12 @@ fn read_list(known: Catalogue, list: cli.FileOrDash) -> List<File> {
 }
 
 fn read_text(take reader: io.Reader, source: Str) -> Text {
-  claim if succeeds { result.size <= most_input_bytes }
+  claim if succeeds { result.size <= limits.most_input_bytes }
   claim if succeeds {
     any io.Reader.read_all(_, _) returned bytes { result.bytes == bytes }
   }
 
-  reader.read_all(max_bytes: most_input_bytes).into_text()
+  reader.read_all(max_bytes: limits.most_input_bytes).into_text()
     else fail BadInput { message: "{source}: it isn't UTF-8" }
 }
 

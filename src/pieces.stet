@@ -7,10 +7,11 @@ import ./improve
 import ./matching
 import ./tape { File }
 import ./tour { Leg, Tour }
+import ./limits
 
 // Starts from the order given. Returns each file's new turn, which it shares with its whole piece.
 pub fn turns(files: [File], most_pieces: Size) -> List<Int> {
-  proved require files.size <= tape.most_files and most_pieces >= 1
+  proved require files.size <= limits.most_files and most_pieces >= 1
   claim never panics
   claim terminates
   claim result.size == files.size

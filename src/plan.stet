@@ -7,6 +7,7 @@ import ./matching
 import ./pieces
 import ./tape { File, Spot }
 import ./tour { Tour }
+import ./limits
 
 // A route is cut into pieces to make this many stops, counting the load point. The most lets each
 // of a thousand files be a piece, since nothing shows where two stretches that touch should part.
@@ -16,12 +17,12 @@ const most_piece_stops = matching.most_stops
 // An order of reads, and the time that it's predicted to take.
 pub type Route { pub readonly order: List<File>, pub readonly ms: Int }
   claim @ms == cost.recall_ms(@order)
-  claim @order.size <= tape.most_files
+  claim @order.size <= limits.most_files
 
 pub data Plan { chosen: Route, by_address: Route, by_request: Route }
 
 pub fn Route.new(take order: List<File>) -> Route {
-  proved require order.size <= tape.most_files
+  proved require order.size <= limits.most_files
 
   Route { ms: cost.predict_ms(order), order }
 }
@@ -31,7 +32,7 @@ pub proof fn a_route_takes_its_predicted_time(route: Route) {
 }
 
 pub fn Plan.new(requested: [File]) -> Plan {
-  proved require requested.size <= tape.most_files
+  proved require requested.size <= limits.most_files
   claim never panics
   claim terminates
 
@@ -111,7 +112,7 @@ fn faster(take first: Route, take second: Route) -> Route {
 }
 
 pub fn first_mentions(requested: [File]) -> List<File> {
-  proved require requested.size <= tape.most_files
+  proved require requested.size <= limits.most_files
   claim result == without_repeats(requested) and result.size <= requested.size
 
   var seen = Set<File>(), files = List<File>()

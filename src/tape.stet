@@ -34,10 +34,6 @@ pub type Label = Text
 pub data File { name: Text, address: Address, blocks: BlockCount, cartridge: Label = "" }
   where address + blocks <= capacity
 
-// This is a file for each byte of the longest list, and ten million more from its folders. A Map or
-// a Set holds only a little more, and the times of this many reads fit in an Int.
-pub const most_files = 4_010_000_000
-
 pub fn runs_outward(wrap: Wrap) -> Bool { wrap % 2 == 0 }
 
 pub fn band_of(wrap: Wrap) -> Int {

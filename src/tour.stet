@@ -4,6 +4,7 @@
 // one way than the other, so that would change the price of every hop inside it.
 import ./cost
 import ./tape { File, Spot }
+import ./limits
 
 const longest_run = 8
 
@@ -62,7 +63,7 @@ pub fn Tour.ends(self) -> List<Spot> {
 
 // The time spent between reads, which is all that the order can change.
 pub fn Tour.winding_ms(self) -> Int {
-  proved require @stop_count() <= tape.most_files + 1
+  proved require @stop_count() <= limits.most_files + 1
   claim never panics
   claim 0 <= result <= cost.longest_hop_ms * @stop_count()
 
