@@ -33,6 +33,8 @@ pub spec fn Catalogue.contents(self) -> [File] { @by_name.entry_list().map(entry
 // This is the catalogue's file of its name.
 pub spec fn Catalogue.has(self, file: File) -> Bool { @by_name.get(file.name) == file }
 
+// `parse` makes its claims of `contents`, and `look_up` makes its own of `has`. Nothing calls this,
+// but it keeps those two from drifting apart, so a file that's found is one that a line gave.
 pub proof fn it_has_just_its_contents(known: Catalogue, file: File) {
   claim known.has(file) == known.contents().has(file)
 }

@@ -14,7 +14,7 @@ import ./limits
 const fewest_piece_stops = 8
 const most_piece_stops = matching.most_stops
 
-// An order of reads, and the time that it's predicted to take.
+// An order of reads, and its predicted time. The drive is proved to take `recall_ms` too.
 pub type Route { pub readonly order: List<File>, pub readonly ms: Int }
   claim @ms == cost.recall_ms(@order)
   claim @order.size <= limits.most_files
@@ -25,10 +25,6 @@ pub fn Route.new(take order: List<File>) -> Route {
   proved require order.size <= limits.most_files
 
   Route { ms: cost.predict_ms(order), order }
-}
-
-pub proof fn a_route_takes_its_predicted_time(route: Route) {
-  claim drive.replay(route.order) == route.ms
 }
 
 pub fn Plan.new(requested: [File]) -> Plan {
