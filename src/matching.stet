@@ -7,8 +7,8 @@ import ./cost
 import ./tape
 import ./tour { Leg }
 
-// At worst, the work grows with the cube of this.
-pub const most_stops = 1024
+// At worst, the work grows with the cube of this. The stops are the legs and the load point.
+pub const most_legs = 1023
 
 // No stop follows itself if there's another, because this is dearer than any two hops.
 const own_follower_ms = 2 * cost.longest_hop_ms + 1
@@ -20,7 +20,7 @@ data Offer { holder: Size, follower: Size, taker: Size, change_ms: i32 }
 
 // Returns each leg's turn, where 0 is read first.
 pub fn turns(legs: [Leg]) -> List<Int> {
-  proved require legs.size < most_stops
+  proved require legs.size <= most_legs
   claim never panics
   claim terminates
   claim result.size == legs.size
@@ -51,7 +51,7 @@ fn prices_between(stops: [Leg]) -> List<List<Price>> {
 // Gives each stop a different follower, so that the hops cost as little as they can in all. This is
 // the Hungarian method: the stops choose in turn, and a follower that several want gets a toll.
 fn cheapest_followers(prices: [List<Price>]) -> List<Size> {
-  proved require is_square(prices) and prices.size <= most_stops
+  proved require is_square(prices) and prices.size <= most_legs + 1
   claim never panics
   claim result.size == prices.size and are_stops(result, prices.size)
 
@@ -65,7 +65,7 @@ fn cheapest_followers(prices: [List<Price>]) -> List<Size> {
 // The stops before `newest` have chosen, and the rest of `next` is spare. It may take one of their
 // followers, whose holder then takes another, and so on until one of them takes a spare.
 fn choose_follower(prices: [List<Price>], newest: Size, edit next: [Size], edit tolls_ms: [i32]) {
-  proved require is_square(prices) and newest < prices.size <= most_stops
+  proved require is_square(prices) and newest < prices.size <= most_legs + 1
   proved require next.size == tolls_ms.size == prices.size and are_stops(next, next.size)
   claim never panics
   claim terminates

@@ -1,46 +1,36 @@
-// Cuts a route at its dearest hops, and reorders the pieces.
+// Cuts a route at its dearest hops, so that a search can reorder the pieces.
 //
 // A search of single files can't move a long stretch of neighbours: it's longer than any run, and
 // its files' cheapest hops all lead to each other. As a piece, it's just one stop.
 import ./cost
-import ./improve
-import ./matching
 import ./tape { File }
-import ./tour { Leg, Tour }
-import ./limits
+import ./tour { Leg }
 
-// Starts from the order given. Returns each file's new turn, which it shares with its whole piece.
-pub fn turns(files: [File], most_pieces: Size) -> List<Int> {
-  proved require files.size <= limits.most_files and most_pieces >= 1
+// Each piece is a leg, in the route's order. Each file has its piece's position in `piece_of`.
+pub type Pieces { pub readonly legs: List<Leg>, pub readonly piece_of: List<Size> }
+  claim every piece in @piece_of { piece < @legs.size }
+
+pub fn Pieces.new(files: [File], most_pieces: Size) -> Pieces {
+  proved require most_pieces >= 1
   claim never panics
   claim terminates
-  claim result.size == files.size
-  claim Tour.best_join.calls.size <= 4200 * (min(most_pieces, files.size) + 1)
+  claim result.legs.size <= min(most_pieces, files.size) and result.piece_of.size == files.size
 
-  if files.is_empty() { return [] }
-
-  cuts = dearest_hops(files, most_pieces - 1)
-  file_turns(files.size, cuts, improve.piece_turns(legs_between(files, cuts)))
-}
-
-// The same, but it matches each piece with a follower, whatever order they're in.
-pub fn matched_turns(files: [File], most_pieces: Size) -> List<Int> {
-  proved require 1 <= most_pieces < matching.most_stops
-  claim never panics
-  claim terminates
-  claim result.size == files.size
-
-  if files.is_empty() { return [] }
+  if files.is_empty() { return Pieces { legs: [], piece_of: [] } }
 
   cuts = dearest_hops(files, most_pieces - 1)
-  file_turns(files.size, cuts, matching.turns(legs_between(files, cuts)))
+  Pieces {
+    legs: legs_between(files, cuts),
+    piece_of: List.filled_by(files.size, at => Size(cuts.partition_point(cut => cut < at))),
+  }
 }
 
-fn file_turns(file_count: Size, cuts: [Size], piece_turns: [Int]) -> List<Int> {
-  proved require piece_turns.size == cuts.size + 1
-  claim result.size == file_count
+// Takes each piece's turn. Returns each file's, which it shares with its whole piece.
+pub fn Pieces.file_turns(self, piece_turns: [Int]) -> List<Int> {
+  proved require piece_turns.size == @legs.size
+  claim result.size == @piece_of.size
 
-  List.filled_by(file_count, at => piece_turns[cuts.partition_point(cut => cut < at)])
+  @piece_of.map(piece => piece_turns[piece])
 }
 
 // Returns up to `most` hops, in the route's order. Hop i leads from file i to the next.

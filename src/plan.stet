@@ -4,15 +4,12 @@ import ./drive
 import ./greedy
 import ./improve
 import ./matching
-import ./pieces
+import ./pieces { Pieces }
 import ./tape { File, Spot }
 import ./tour { Tour }
 import ./limits
 
-// A route is cut into pieces to make this many stops, counting the load point. The most lets each
-// of a thousand files be a piece, since nothing shows where two stretches that touch should part.
-const fewest_piece_stops = 8
-const most_piece_stops = matching.most_stops
+const most_pieces_at_first = 7
 
 // An order of reads, and its predicted time. The drive is proved to take `recall_ms` too.
 pub type Route { pub readonly order: List<File>, pub readonly ms: Int }
@@ -66,27 +63,32 @@ pub fn Plan.new(requested: [File]) -> Plan {
   Plan { chosen, by_address, by_request }
 }
 
-// Settles the route's outline while it's in a few long pieces, and then in twice as many each time.
+// Settles the route's outline while it's in a few long pieces, and then in twice as many each time,
+// counting the load point. In the end each of a thousand files can be a piece, since nothing shows
+// where two stretches that touch should part.
 fn Route.reordered_in_pieces(self) -> Route {
   claim never panics
   claim terminates
   claim is_permutation(result.order, @order) and result.ms <= @ms
 
-  // The stops double, so all of the searches before the last have at most two for each file.
+  // Annealing makes 4,200 tries for each stop, which is a piece or the load point. The last cut has
+  // at most a stop for each file and one more. The stops double, so all of the cuts before it have
+  // at most two for each file.
   claim Tour.best_join.calls.size <= 3 * 4200 * (@order.size + 1)
 
-  var route = copy self, stops = fewest_piece_stops
+  var route = copy self, most_pieces = most_pieces_at_first
   loop {
-    invariant stops is 8 | 16 | 32 | 64 | 128 | 256 | 512 | 1024
-    invariant Tour.best_join.calls.size <= 4200 * min(stops, 2 * @order.size)
+    invariant most_pieces is 7 | 15 | 31 | 63 | 127 | 255 | 511 | 1023
+    invariant Tour.best_join.calls.size <= 4200 * min(most_pieces + 1, 2 * @order.size)
 
-    decreases 2 * most_piece_stops - stops
+    decreases matching.most_legs - most_pieces
 
-    annealed = route.rearranged(pieces.turns(route.order, most_pieces: stops - 1))
-    matched = route.rearranged(pieces.matched_turns(route.order, most_pieces: stops - 1))
+    pieces = Pieces.new(route.order, most_pieces)
+    annealed = route.rearranged(pieces.file_turns(improve.piece_turns(pieces.legs)))
+    matched = route.rearranged(pieces.file_turns(matching.turns(pieces.legs)))
     route = faster(faster(route, annealed), matched)
-    if stops > @order.size or stops >= most_piece_stops { return route }
-    stops *= 2
+    if most_pieces >= min(@order.size, matching.most_legs) { return route }
+    most_pieces = 2 * most_pieces + 1
   }
 }
 
