@@ -40,7 +40,9 @@ pub fn turns(files: [File]) -> List<Int> {
   claim terminates
   claim result.size == files.size
 
-  // However the files lie, the effort has a limit. For a thousand files, it's 13 million tries.
+  // However the files lie, the effort has a limit. Annealing makes at most ten million tries, and
+  // each stop gets 3,200 more: two descents, of 200 passes over its 8 candidates. The claims write
+  // these figures out, so that raising a constant above can't raise the limit unnoticed.
   claim Tour.best_join.calls.size <= 10_000_000 + 3200 * (files.size + 1)
 
   stop_count = files.size + 1
@@ -54,6 +56,8 @@ pub fn piece_turns(pieces: [Leg]) -> List<Int> {
   claim never panics
   claim terminates
   claim result.size == pieces.size
+
+  // Each stop gets a try in each of 1,000 rounds of annealing, and the two descents' 3,200.
   claim Tour.best_join.calls.size <= 4200 * (pieces.size + 1)
 
   // A piece that's moved leaves a hole as long as itself to wind past, however cheap its hops were.
@@ -89,7 +93,7 @@ fn search(legs: [Leg], rounds: Rounds, daring: Daring) -> List<Int> {
 
 // Lists the stops that are worth trying after each stop.
 fn candidates_of(tour: Tour) -> List<List<Size>> {
-  claim are_stops(result, tour.stop_count())
+  claim are_candidates(result, tour.stop_count())
 
   index = StartIndex.new(tour.starts())
   tour.ends().map(end => index.cheapest_hops(end, candidates_per_stop).map(hop => hop.to))
@@ -97,7 +101,7 @@ fn candidates_of(tour: Tour) -> List<List<Size>> {
 
 // Makes every relocation that saves time, until none is left or the passes run out.
 fn descend(edit tour: Tour, candidates: [List<Size>]) {
-  proved require are_stops(candidates, tour.stop_count())
+  proved require are_candidates(candidates, tour.stop_count())
   proved require tour.stop_count() <= limits.most_files + 1
   claim never panics
   claim tour.stop_count() == old tour.stop_count()
@@ -122,7 +126,7 @@ fn descend(edit tour: Tour, candidates: [List<Size>]) {
 // Gets out of a dead end by also making relocations that lose a little time. The loss that's
 // tolerated shrinks to nothing. It ends with the fastest tour that it had between rounds.
 fn anneal(edit tour: Tour, candidates: [List<Size>], rounds: Rounds, daring: Daring) {
-  proved require are_stops(candidates, tour.stop_count())
+  proved require are_candidates(candidates, tour.stop_count())
   proved require tour.stop_count() <= limits.most_files + 1
   claim never panics
   claim tour.stop_count() == old tour.stop_count()
@@ -155,7 +159,7 @@ fn anneal(edit tour: Tour, candidates: [List<Size>], rounds: Rounds, daring: Dar
 }
 
 // Every stop has some followers to try, and they're all stops.
-spec fn are_stops(candidates: [List<Size>], stop_count: Int) -> Bool {
+spec fn are_candidates(candidates: [List<Size>], stop_count: Int) -> Bool {
   candidates.size == stop_count and every followers in candidates {
     1 <= followers.size <= candidates_per_stop and every to in followers { to < stop_count }
   }

@@ -152,6 +152,8 @@ fn run(command: Command) -> Text {
 fn plan_output(known: Catalogue, requested: [File]) -> Text {
   proved require requested.size <= limits.most_files and every file in requested { known.has(file) }
   claim terminates
+
+  // Wording the plan adds nothing to Plan.new's limit on tries, where the figures are explained.
   claim Tour.best_join.calls.size <= 10_000_000 + 16_000 * (requested.size + 1)
 
   // The spec's rules hold of the text itself, when it's read back as `replay` would read it.

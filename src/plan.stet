@@ -29,7 +29,8 @@ pub fn Plan.new(requested: [File]) -> Plan {
   claim never panics
   claim terminates
 
-  // The search's limit on tries holds for the whole plan.
+  // This is README.md's limit on tries. For each stop, the pieces take 3 * 4,200 and
+  // `improve.turns` takes 3,200, which come to 15,800 and are rounded up.
   claim Tour.best_join.calls.size <= 10_000_000 + 16_000 * (requested.size + 1)
 
   // Every requested file is read exactly once, and nothing else is read.
@@ -99,8 +100,7 @@ fn Route.rearranged(self, turn_of: [Int]) -> Route {
   claim is_permutation(result.order, @order)
 
   numbered = List.filled_by(@order.size, at => (turn_of[at], @order[at]))
-  spec unsorted = numbered
-  prove unsorted.map(pair => pair.1) == @order
+  prove numbered.map(pair => pair.1) == @order
   in_turn = numbered.sorted_by(pair => pair.0)
   Route.new(in_turn.map(pair => pair.1))
 }
