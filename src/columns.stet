@@ -60,14 +60,18 @@ pub spec fn Row.is_one_line(self) -> Bool {
 // What stands between the spaces.
 pub spec fn words(line: [u8]) -> [List<u8>] { line.parts(' ').filter(part => part.size > 0) }
 
-pub proof fn the_words_of_a_short_row(row: Row) {
-  require 3 <= row.cells.size <= 4
-  claim row.words()
-    == words(row.label)
-      + words(row.cells[0])
-      + words(row.cells[1])
-      + words(row.cells[2])
-      + if row.cells.size == 4 { words(row.cells[3]) } else { [] }
+// Each cell is one word, on one line.
+pub spec fn are_words(cells: [Text]) -> Bool {
+  every cell in cells {
+    cell.size > 0 and not cell.bytes.has(' ') and lines.is_one_line(cell)
+  }
+}
+
+pub proof fn each_cell_is_its_word(cells: [Text]) {
+  require are_words(cells)
+  claim cells.flat_map(cell => words(cell)) == cells
+
+  if cells.size > 0 { each_cell_is_its_word(cells[..cells.size - 1]) }
 }
 
 proof fn a_gap_parts_words(left: [u8], gap: Int, right: [u8]) {

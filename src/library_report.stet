@@ -1,33 +1,25 @@
-// Words a plan for several cartridges.
+// Words a plan for several cartridges, in report.stet's layout.
 import ./catalogue
 import ./clock
-import ./columns { Row, words }
-import ./cost
+import ./columns
 import ./library { Schedule, Visit }
 import ./library_plan { LibraryPlan }
 import ./lines
-import ./report
+import ./report { Comparison }
 
-// All but the files' lines are comments, so the whole text can be given to `replay`.
 pub fn plan_text(plan: LibraryPlan) -> Text {
   proved require catalogue.can_all_be_listed(plan.chosen.order)
   claim shows_plan(result.lines(), plan)
   claim catalogue.is_list_of(result.lines(), plan.chosen.order)
 
-  visits = schedule_lines(plan.chosen)
-  comparison = comparison_lines(plan)
-  var all: List<Text> = [catalogue.plan_heading]
-  all.extend(visits)
-  all.push("")
-  all.extend(comparison)
-  prove lines.can_be_joined(all)
-  text = lines.text_of(all)
-  spec printed = text.lines()
-  spec end = visits.size + 1
-  proof catalogue.comments_leave_a_list(printed[end..], 0, [])
-  proof catalogue.lists_join(printed[..1], [], printed[1..end], plan.chosen.order)
-  proof catalogue.lists_join(printed[..end], plan.chosen.order, printed[end..], [])
-  text
+  comparison = Comparison {
+    titles: ["mounts", "winding", "reading", "finish"],
+    chosen: totals(plan.chosen),
+    by_address: totals(plan.by_address),
+    by_request: totals(plan.by_request),
+  }
+
+  report.plan_text(plan.chosen.order, schedule_lines(plan.chosen), comparison)
 }
 
 fn schedule_lines(schedule: Schedule) -> List<Text> {
@@ -82,51 +74,24 @@ fn visit_heading(visit: Visit) -> Text {
   "{name} {place} {times}"
 }
 
-fn comparison_lines(plan: LibraryPlan) -> List<Text> {
-  claim shows_comparison(result, plan)
-  claim every line in result { line.starts_with("# ") and lines.is_one_line(line) }
+fn totals(schedule: Schedule) -> List<Text> {
+  claim columns.are_words(result) and shows_totals(result, schedule)
 
-  rows = [
-    heading(plan.chosen.order.size),
-    comparison_row("# this plan", plan.chosen),
-    comparison_row("# address order", plan.by_address),
-    comparison_row("# request order", plan.by_request),
+  [
+    schedule.visits.size.with_commas(),
+    clock.text(schedule.winding_ms),
+    clock.text(schedule.reading_ms),
+    clock.text(schedule.finish_ms),
   ]
-  columns.aligned(rows, cell_count: 4)
 }
 
-fn heading(count: Size) -> Row {
-  claim result.cells.size == 4
-  claim report.is_comment(result) and is_heading(result.words(), count)
-
-  row = Row { label: report.count_label(count), cells: ["mounts", "winding", "reading", "finish"] }
-  proof columns.the_words_of_a_short_row(row)
-  row
-}
-
-fn comparison_row(label: Str, schedule: Schedule) -> Row {
-  proved require label.starts_with("# ") and lines.is_one_line(label)
-  claim result.cells.size == 4
-  claim report.is_comment(result) and has_totals(result.words(), words(label), schedule)
-
-  Row {
-    label,
-    cells: [
-      schedule.visits.size.with_commas(),
-      clock.text(schedule.winding_ms),
-      clock.text(schedule.reading_ms),
-      clock.text(schedule.finish_ms),
-    ],
-  }
-}
-
-// What a printed plan says, line by line, as someone would read it.
+// What a printed plan says, as someone would read it.
 pub spec fn shows_plan(printed: [Str], plan: LibraryPlan) -> Bool {
-  printed.size >= 6
-    and printed[0] == "# name\twrap\toffset\thop_ms"
-    and shows_visits(printed[1..printed.size - 5], plan.chosen.visits)
-    and printed[printed.size - 5] == ""
-    and shows_comparison(printed[printed.size - 4..], plan)
+  report.has_frame(printed, plan.chosen.order.size, ["mounts", "winding", "reading", "finish"])
+    and shows_visits(report.body_of(printed), plan.chosen.visits)
+    and shows_totals(report.chosen_figures(printed), plan.chosen)
+    and shows_totals(report.address_figures(printed), plan.by_address)
+    and shows_totals(report.request_figures(printed), plan.by_request)
 }
 
 spec fn shows_visits(printed: [[u8]], visits: [Visit]) -> Bool {
@@ -138,11 +103,9 @@ spec fn shows_visits(printed: [[u8]], visits: [Visit]) -> Bool {
 }
 
 spec fn shows_visit(printed: [[u8]], visit: Visit) -> Bool {
-  printed.size == visit.reads.size + 1
+  printed.size >= 1
     and is_visit_heading(printed[0], visit)
-    and every at, file in visit.reads {
-      report.shows_read(printed[at + 1], cost.head_after(visit.reads[..at]), file)
-    }
+    and report.shows_reads(printed[1..], visit.reads)
 }
 
 spec fn is_visit_heading(line: [u8], visit: Visit) -> Bool {
@@ -154,24 +117,11 @@ spec fn is_visit_heading(line: [u8], visit: Visit) -> Bool {
     and clock.shows(parts[8], visit.to_ms)
 }
 
-spec fn shows_comparison(rows: [[u8]], plan: LibraryPlan) -> Bool {
-  rows.size == 4
-    and is_heading(words(rows[0]), plan.chosen.order.size)
-    and has_totals(words(rows[1]), words("# this plan"), plan.chosen)
-    and has_totals(words(rows[2]), words("# address order"), plan.by_address)
-    and has_totals(words(rows[3]), words("# request order"), plan.by_request)
-}
-
-spec fn is_heading(row: [List<u8>], count: Int) -> Bool {
-  row == report.count_words(count) + ["mounts", "winding", "reading", "finish"]
-}
-
-// The row has its label, and then the mounts, winding, reading and finish.
-spec fn has_totals(row: [List<u8>], label: [List<u8>], schedule: Schedule) -> Bool {
-  row.size == label.size + 4
-    and row[..label.size] == label
-    and row[label.size] == decimal_with_commas(schedule.visits.size)
-    and clock.shows(row[label.size + 1], schedule.winding_ms)
-    and clock.shows(row[label.size + 2], schedule.reading_ms)
-    and clock.shows(row[label.size + 3], schedule.finish_ms)
+// The figures are the mounts, winding, reading and finish.
+spec fn shows_totals(figures: [List<u8>], schedule: Schedule) -> Bool {
+  figures.size == 4
+    and figures[0] == decimal_with_commas(schedule.visits.size)
+    and clock.shows(figures[1], schedule.winding_ms)
+    and clock.shows(figures[2], schedule.reading_ms)
+    and clock.shows(figures[3], schedule.finish_ms)
 }

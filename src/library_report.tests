@@ -34,5 +34,5 @@ test "an empty list has no mounts, and takes no time" {
 
 test "mounts are counted with commas" {
   order = List.filled_by(1000, at => file_on("T{at % 2}", 0, 1))
-  expect comparison_row("# request order", library.replay(order, 1)).cells[0] == "1,000"
+  expect totals(library.replay(order, 1))[0] == "1,000"
 }

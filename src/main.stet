@@ -15,8 +15,8 @@ import ./library_report
 import ./lines
 import ./made_up { CartridgeCount }
 import ./plan { Plan }
-import ./report
 import ./tape { File }
+import ./tape_report
 import ./tour { Tour }
 import ./limits
 
@@ -164,7 +164,7 @@ fn plan_output(known: Catalogue, requested: [File]) -> Text {
   claim if result.size <= limits.most_input_bytes { Catalogue.parse(result) fails }
 
   planned = Plan.new(requested)
-  text = report.plan_text(planned)
+  text = tape_report.plan_text(planned)
   proof catalogue.a_list_reads_back(known, planned.chosen.order, text)
   text
 }
@@ -184,7 +184,7 @@ spec fn keeps_the_rules(
     and cost.recall_ms(order) <= cost.recall_ms(requested)
     and cost.recall_ms(order) <= cost.recall_ms(by_request)
     and cost.recall_ms(order) <= cost.recall_ms(by_address)
-    and report.shows_plan(printed, order, by_address, by_request)
+    and tape_report.shows_plan(printed, order, by_address, by_request)
 }
 
 fn library_plan_output(known: Catalogue, requested: [File], drives: DriveCount) -> Text {
