@@ -84,7 +84,7 @@ pub fn Catalogue.parse(text: Str) -> Catalogue {
       and not begins_as_a_plan(text.lines())
       and text.lines().all(line => text_lines.is_one_line(line))
       and wanted.all(line => is_good_entry(line))
-      and wanted.all_distinct(line => line.parts('\t')[0])
+      and have_distinct_names(wanted)
       and are_well_labelled(wanted))
 
   lines = text.lines()
@@ -102,7 +102,7 @@ pub fn Catalogue.parse(text: Str) -> Catalogue {
       describes(done[at], file) and is_good_entry(done[at])
     }
 
-    invariant done.all_distinct(earlier => earlier.parts('\t')[0]) and are_well_labelled(done)
+    invariant have_distinct_names(done) and are_well_labelled(done)
     invariant lines[..index].all(earlier => text_lines.is_one_line(earlier))
 
     if has_line_end(line) { fail BadLine { number: index + 1, problem: :stray_line_end } }
@@ -163,13 +163,11 @@ proof fn a_line_fits_as_its_file_does(
 ) {
   require earlier.size == above.size and every at, other in earlier { describes(above[at], other) }
   require describes(line, file)
-  require above.all_distinct(entry => entry.parts('\t')[0]) and are_well_labelled(above)
+  require have_distinct_names(above) and are_well_labelled(above)
   claim if fits(earlier, file) {
-    (above + [line]).all_distinct(entry => entry.parts('\t')[0])
-      and are_well_labelled(above + [line])
+    have_distinct_names(above + [line]) and are_well_labelled(above + [line])
   } else {
-    not ((above + [line] + below).all_distinct(entry => entry.parts('\t')[0])
-      and are_well_labelled(above + [line] + below))
+    not (have_distinct_names(above + [line] + below) and are_well_labelled(above + [line] + below))
   }
 }
 
@@ -206,11 +204,7 @@ pub fn Catalogue.look_up(self, list: Str) -> List<File> {
 
   // Whichever column a file's name stands in, that file is fetched, unless the name is a number.
   claim if succeeds {
-    every line in requests {
-      every name, file in @by_name {
-        if line.parts('\t').has(name) and not is_number(name) { result.has(file) }
-      }
-    }
+    every line in requests { has_named_files(self, line, result) }
   }
 
   // A list is only refused for a line that finds no file or could hide a request, or for the size
@@ -335,7 +329,7 @@ fn Catalogue.names_a_later_folder(self, line: Str, by_folder: folders.Index) -> 
 // A file's name may end with a slash. Its line in a plan mustn't be taken for a folder, or `replay`
 // would make reads that the plan doesn't have.
 fn Catalogue.is_plan_line(self, line: Str) -> Bool {
-  claim result == @shows_a_read(line)
+  claim result == @is_plan_line_of_its_file(line)
 
   [name, wrap, offset, hop_ms, ..] = line.split('\t').list() else return false
   start = (@by_name.get(name) else return false).start()
@@ -399,13 +393,13 @@ pub spec fn asks_for(line: [u8], file: File) -> Bool {
     and not is_skipped(line)
     and line.cut('\t').0 == file.name
     and has_one_name(line)
-    and (not is_folder(file.name) or has_place_of(line, file))
+    and (not is_folder(file.name) or is_plan_line_of(line, file))
 }
 
 pub proof fn columns_of_numbers_are_ignored(file: File, more: Str) {
   require can_be_listed(file.name), text_lines.is_one_line(more)
   require every column in more.parts('\t') { is_number(column) }
-  require has_place_of(file.name.bytes + ['\t'] + more, file)
+  require is_plan_line_of(file.name.bytes + ['\t'] + more, file)
   claim asks_for(file.name.bytes + ['\t'] + more, file)
 }
 
@@ -516,16 +510,17 @@ spec fn Catalogue.folder_size(self, line: Str) -> Int {
 }
 
 spec fn Catalogue.asks_for_a_folder(self, line: Str) -> Bool {
-  is_folder(line.cut('\t').0) and not @shows_a_read(line)
+  is_folder(line.cut('\t').0) and not @is_plan_line_of_its_file(line)
 }
 
-spec fn Catalogue.shows_a_read(self, line: Str) -> Bool {
-  @by_name.get(line.cut('\t').0) is some(file) and has_place_of(line, file)
+// The line begins with a file's name, and is that file's line in a plan.
+spec fn Catalogue.is_plan_line_of_its_file(self, line: Str) -> Bool {
+  @by_name.get(line.cut('\t').0) is some(file) and is_plan_line_of(line, file)
 }
 
 // After the name, the line has what a plan gives: the file's wrap and offset, and a hop's price.
 // Any further columns are notes.
-spec fn has_place_of(line: [u8], file: File) -> Bool {
+spec fn is_plan_line_of(line: [u8], file: File) -> Bool {
   columns = line.parts('\t')
   columns.size >= 4
     and parsed_int(columns[1]) == file.start().wrap
@@ -548,6 +543,13 @@ spec fn has_whole_folders(known: Catalogue, requests: [Str], files: [File]) -> B
         if file.name.starts_with(folder) { files.has(file) }
       }
     }
+  }
+}
+
+// The files include each one whose name fills a column of the line, unless that name is a number.
+spec fn has_named_files(known: Catalogue, line: Str, files: [File]) -> Bool {
+  every name, file in known.by_name {
+    if line.parts('\t').has(name) and not is_number(name) { files.has(file) }
   }
 }
 
@@ -605,6 +607,10 @@ spec fn label_in(line: [u8]) -> [u8] { line.parts('\t').get(3) else [] }
 
 spec fn is_good_label(label: [u8]) -> Bool {
   1 <= label.size <= 16 and every byte in label { byte is 'A'..='Z' | 'a'..='z' | '0'..='9' }
+}
+
+spec fn have_distinct_names(lines: [Str]) -> Bool {
+  lines.all_distinct(line => line.parts('\t')[0])
 }
 
 // Every file has a label or none does, and no label is a file's name.

@@ -55,11 +55,7 @@ proof fn requests_are_met(known: Catalogue, requests: [Str], files: [File]) {
   require every line in requests { known.is_good_request(line) }
   claim every file in files { known.has(file) }
   claim has_whole_folders(known, requests, files) and has_no_strays(requests, files)
-  claim every line in requests {
-    every name, file in known.by_name {
-      if line.parts('\t').has(name) and not is_number(name) { files.has(file) }
-    }
-  }
+  claim every line in requests { has_named_files(known, line, files) }
 
   prove every line in requests {
     every file in known.asked_for_by(line) { known.has(file) and files.has(file) }
@@ -72,11 +68,7 @@ proof fn requests_are_met(known: Catalogue, requests: [Str], files: [File]) {
     any line in requests { known.asked_for_by(line).has(file) }
   }
 
-  prove every line in requests {
-    every name, file in known.by_name {
-      if line.parts('\t').has(name) and not is_number(name) { known.asked_for_by(line).has(file) }
-    }
-  } by {
+  prove every line in requests { has_named_files(known, line, known.asked_for_by(line)) } by {
     a_request_is_met(known, line)
   }
 }
@@ -84,9 +76,7 @@ proof fn requests_are_met(known: Catalogue, requests: [Str], files: [File]) {
 proof fn a_request_is_met(known: Catalogue, line: Str) {
   require not known.is_shared(line)
   claim every file in known.asked_for_by(line) { known.has(file) }
-  claim every name, file in known.by_name {
-    if line.parts('\t').has(name) and not is_number(name) { known.asked_for_by(line).has(file) }
-  }
+  claim has_named_files(known, line, known.asked_for_by(line))
 }
 
 proof fn a_line_reads_back(known: Catalogue, line: Str, file: File) {
