@@ -4,14 +4,12 @@
 // cartridge's label, with tabs between. A list has a name or a folder on each line. Further
 // columns are ignored, so a plan is a list too, but they may not name another file, or a folder
 // that holds one.
-part look_up_proofs
+part look_up_proofs, catalogue/parse, catalogue/parse_spec
 
 import ./folders
 import ./lines as text_lines
 import ./tape { Address, BlockCount, File, Label }
 import ./limits
-
-const byte_order_mark = "\u{feff}"
 
 // Every plan begins with this line, and no catalogue may.
 pub const plan_heading = "# name\twrap\toffset\thop_ms"
@@ -62,114 +60,6 @@ pub table Problem | message: Str {
 }
 
 pub data BadLine { number: Int, problem: Problem }
-
-pub fn Catalogue.parse(text: Str) -> Catalogue {
-  proved require text.size <= limits.most_files
-  claim terminates
-
-  // Each line gives one file, with the name, address, size and label that it says, and there are
-  // no others.
-  spec wanted = entries(text.lines())
-  claim if succeeds {
-    result.contents().size == wanted.size
-      and every at, line in wanted { describes(line, result.contents()[at]) }
-  }
-
-  // What's left of a line is never taken for all of it.
-  claim if stops_in_a_line(text) { fails }
-
-  // It's refused just when it breaks a rule.
-  claim succeeds
-    == (not stops_in_a_line(text)
-      and not begins_as_a_plan(text.lines())
-      and text.lines().all(line => text_lines.is_one_line(line))
-      and wanted.all(line => is_good_entry(line))
-      and have_distinct_names(wanted)
-      and are_well_labelled(wanted))
-
-  lines = text.lines()
-  if lines.first() == plan_heading { fail BadLine { number: 1, problem: :is_a_plan } }
-  if not lines.is_empty() and not text.ends_with("\n") {
-    fail BadLine { number: lines.size, problem: :cut_short }
-  }
-
-  var known = Catalogue { by_name: Map(), labels: Set() }
-  for index, line in lines {
-    spec done = entries(lines[..index])
-
-    invariant known.contents().size == done.size <= index
-    invariant every at, file in known.contents() {
-      describes(done[at], file) and is_good_entry(done[at])
-    }
-
-    invariant have_distinct_names(done) and are_well_labelled(done)
-    invariant lines[..index].all(earlier => text_lines.is_one_line(earlier))
-
-    if has_line_end(line) { fail BadLine { number: index + 1, problem: :stray_line_end } }
-    if is_blank_or_comment(line) { continue }
-    file = parse_file(line) catch problem { fail BadLine { number: index + 1, problem } }
-    prove wanted == done + [line] + entries(lines[index + 1..])
-    proof a_line_fits_as_its_file_does(
-      done,
-      known.contents(),
-      line,
-      file,
-      entries(lines[index + 1..]),
-    )
-    known.add(file) catch problem { fail BadLine { number: index + 1, problem } }
-  }
-
-  known
-}
-
-fn Catalogue.add(edit self, take file: File) {
-  proved require can_be_listed(file.name) and @contents().size < limits.most_files
-  claim never panics
-  claim succeeds == fits((old self).contents(), old file)
-  claim if succeeds { @contents() == (old self).contents() + [old file] }
-
-  if @by_name.has(file.name) { fail Problem.repeated_name }
-  if file.cartridge == "" {
-    if @has_labels() { fail Problem.missing_label }
-  } else {
-    if not @has_labels() and not @by_name.is_empty() { fail Problem.stray_label }
-
-    // As a list, the catalogue would have shared lines.
-    if file.cartridge == file.name or @by_name.has(file.cartridge) or @labels.has(file.name) {
-      fail Problem.label_is_name
-    }
-
-    @labels.add(file.cartridge)
-  }
-
-  @by_name[file.name] = file
-}
-
-spec fn fits(earlier: [File], file: File) -> Bool {
-  file.cartridge != file.name and every other in earlier {
-    other.name != file.name
-      and (other.cartridge == "") == (file.cartridge == "")
-      and other.cartridge != file.name
-      and other.name != file.cartridge
-  }
-}
-
-proof fn a_line_fits_as_its_file_does(
-  above: [Str],
-  earlier: [File],
-  line: Str,
-  file: File,
-  below: [Str],
-) {
-  require earlier.size == above.size and every at, other in earlier { describes(above[at], other) }
-  require describes(line, file)
-  require have_distinct_names(above) and are_well_labelled(above)
-  claim if fits(earlier, file) {
-    have_distinct_names(above + [line]) and are_well_labelled(above + [line])
-  } else {
-    not (have_distinct_names(above + [line] + below) and are_well_labelled(above + [line] + below))
-  }
-}
 
 // Without labels, it's one tape that's already mounted.
 pub fn Catalogue.has_labels(self) -> Bool {
@@ -447,34 +337,6 @@ fn is_all_digits(column: Str) -> Bool {
   column.bytes.all(byte => byte.is_digit())
 }
 
-fn parse_file(line: Str) -> File {
-  claim succeeds == is_good_entry(line)
-  claim if succeeds { describes(line, result) }
-  claim if succeeds and text_lines.is_one_line(line) and not is_skipped(line) {
-    can_be_listed(result.name)
-  }
-
-  columns = line.split('\t').list()
-  if columns.size > 4 { fail Problem.bad_columns }
-  [name, address_text, blocks_text, ..] = columns else fail Problem.bad_columns
-  if name.is_blank() or name.char_list().any(c => c.is_unsafe_to_print()) { fail Problem.bad_name }
-  if name.starts_with(byte_order_mark) { fail Problem.marked_name }
-  address = parse_address(address_text) else fail Problem.bad_address
-  blocks = parse_block_count(blocks_text) else fail Problem.bad_size
-  if address + blocks > tape.capacity { fail Problem.past_the_end }
-  label = columns.get(3) else return File { name, address, blocks }
-  cartridge = parse_label(label) else fail Problem.bad_label
-  File { name, address, blocks, cartridge }
-}
-
-fn parse_label(text: Str) -> Label? {
-  if text.is_empty() { none } else { Label.of(text) }
-}
-
-fn parse_address(text: Str) -> Address? { Address.of(try text.to_int()) }
-
-fn parse_block_count(text: Str) -> BlockCount? { BlockCount.of(try text.to_int()) }
-
 // The rest of this file is the two formats as README.md and NOTES.md give them. It calls none of
 // the code above, so that a slip there can't change both.
 spec fn is_skipped(line: [u8]) -> Bool {
@@ -483,15 +345,6 @@ spec fn is_skipped(line: [u8]) -> Bool {
 }
 
 spec fn entries(lines: [Str]) -> [Str] { lines.filter(line => not is_skipped(line)) }
-
-// Something follows the last LF, other than a byte-order mark at the very start.
-spec fn stops_in_a_line(text: [u8]) -> Bool {
-  text.last() is some(byte) and byte != '\n' and text != "\u{feff}"
-}
-
-spec fn begins_as_a_plan(lines: [Str]) -> Bool {
-  lines.size > 0 and lines[0] == "# name\twrap\toffset\thop_ms"
-}
 
 spec fn Catalogue.asked_for_by(self, line: Str) -> [File] {
   name = line.cut('\t').0
@@ -581,54 +434,4 @@ spec fn has_one_name(line: [u8]) -> Bool {
 
 spec fn is_number(column: [u8]) -> Bool {
   every byte in column { '0' <= byte <= '9' }
-}
-
-spec fn describes(line: [u8], file: File) -> Bool {
-  columns = line.parts('\t')
-  3 <= columns.size <= 4
-    and columns[0] == file.name
-    and label_in(line) == file.cartridge
-    and parsed_int(columns[1]) == file.address
-    and parsed_int(columns[2]) == file.blocks
-}
-
-spec fn is_good_entry(line: [u8]) -> Bool {
-  columns = line.parts('\t')
-  (columns.size == 3 or (columns.size == 4 and is_good_label(columns[3])))
-    and is_good_name(columns[0])
-    and parsed_int(columns[1]) is some(address)
-    and parsed_int(columns[2]) is some(blocks)
-    and address >= 0
-    and blocks >= 1
-    and address + blocks <= tape.capacity
-}
-
-spec fn label_in(line: [u8]) -> [u8] { line.parts('\t').get(3) else [] }
-
-spec fn is_good_label(label: [u8]) -> Bool {
-  1 <= label.size <= 16 and every byte in label { byte is 'A'..='Z' | 'a'..='z' | '0'..='9' }
-}
-
-spec fn have_distinct_names(lines: [Str]) -> Bool {
-  lines.all_distinct(line => line.parts('\t')[0])
-}
-
-// Every file has a label or none does, and no label is a file's name.
-spec fn are_well_labelled(lines: [Str]) -> Bool {
-  every at in 0..lines.size {
-    every other in 0..lines.size {
-      (label_in(lines[at]) == "") == (label_in(lines[other]) == "")
-        and label_in(lines[at]) != lines[other].parts('\t')[0]
-    }
-  }
-}
-
-spec fn is_good_name(name: [u8]) -> Bool {
-  not utf8_chars(name).all(c => is_blank_char(c))
-    and not utf8_chars(name).any(c => is_control(c))
-    and not name.starts_with("\u{feff}")
-}
-
-spec fn is_control(code: Int) -> Bool {
-  0 <= code < 0x11_0000 and Char.of(u32(code)) is some(c) and c.is_unsafe_to_print()
 }
