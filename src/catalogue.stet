@@ -7,9 +7,9 @@ part catalogue/look_up, catalogue/look_up_spec, catalogue/look_up_proofs
 part catalogue/write, catalogue/read_back
 
 import ./folders
+import ./limits
 import ./lines as text_lines
 import ./tape { Address, BlockCount, File, Label }
-import ./limits
 
 // Every plan begins with this line, and no catalogue may.
 pub const plan_heading = "# name\twrap\toffset\thop_ms"

@@ -1,7 +1,7 @@
 // Prices a route from the tape's geometry, without running the drive.
 import ./drive
-import ./tape { File, Spot }
 import ./limits
+import ./tape { File, Spot }
 
 // It winds the length of the tape, reverses twice and changes band.
 pub const longest_hop_ms = tape.blocks_per_wrap * tape.wind_ms_per_block

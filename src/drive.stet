@@ -1,8 +1,8 @@
 // The simulated drive. It moves the tape and the head one motion at a time, and a clock runs as it
 // does. Only its claims mention the planner's prices, so that each is a check on the other.
 import ./cost
-import ./tape { File, Offset, Spot, Wrap }
 import ./limits
+import ./tape { File, Offset, Spot, Wrap }
 
 type Drive { head: Spot = tape.load_point, is_moving_outward: Bool = true, clock_ms: Int = 0 }
 

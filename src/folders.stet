@@ -1,6 +1,6 @@
 // Finds the files in all of a list's folders with one pass over the catalogue.
-import ./tape { File }
 import ./limits
+import ./tape { File }
 
 // For each folder, the positions of its files in the catalogue, from first to last.
 pub type Index = Map<List<u8>, List<Int>>

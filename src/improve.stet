@@ -1,10 +1,10 @@
 // Improves a route by relocating short runs of reads.
 import random
 import ./cost
+import ./limits
 import ./nearby { StartIndex }
 import ./tape { File }
 import ./tour { Leg, Tour, legs_of }
-import ./limits
 
 // A good route seldom follows a read with anything but one of its few cheapest hops.
 const candidates_per_stop = 8

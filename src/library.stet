@@ -1,8 +1,8 @@
 // The simulated library. It hands a list's visits out to its drives, and times them.
 import ./cost
 import ./drive
-import ./tape { File, Label }
 import ./limits
+import ./tape { File, Label }
 
 const mount_ms = 30_000
 const put_away_ms = 20_000

@@ -1,9 +1,9 @@
 // Chooses the order of a recall from several cartridges, on several drives.
 import ./library { DriveCount, Schedule }
+import ./limits
 import ./lineup
 import ./plan { Plan }
 import ./tape { File }
-import ./limits
 
 pub data LibraryPlan { chosen: Schedule, by_address: Schedule, by_request: Schedule }
 

@@ -12,13 +12,13 @@ import ./drive
 import ./library { DriveCount }
 import ./library_plan { LibraryPlan }
 import ./library_report
+import ./limits
 import ./lines
 import ./made_up { CartridgeCount }
 import ./plan { Plan }
 import ./tape { File }
 import ./tape_report
 import ./tour { Tour }
-import ./limits
 
 // Orders the reads of a tape recall so that the drive spends little time winding.
 type Command =

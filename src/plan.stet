@@ -3,11 +3,11 @@ import ./cost
 import ./drive
 import ./greedy
 import ./improve
+import ./limits
 import ./matching
 import ./pieces { Pieces }
 import ./tape { File, Spot }
 import ./tour { Tour }
-import ./limits
 
 const most_pieces_at_first = 7
 

@@ -3,8 +3,8 @@
 // Stop i is leg i, and the last stop is the load point. A run is never reversed: hops cost more
 // one way than the other, so that would change the price of every hop inside it.
 import ./cost
-import ./tape { File, Spot }
 import ./limits
+import ./tape { File, Spot }
 
 const longest_run = 8
 
