@@ -91,9 +91,11 @@ proof fn reordering_keeps_the_files(routes: [List<File>], visits: [Int]) {
     reordered.flat_map(route => route).count_of(file)
       == routes.flat_map(route => route).count_of(file)
   } by {
-    // Each side is a sum over the routes, and their order doesn't change a sum.
+    // Each side is a sum over the routes.
     counts_add_up(reordered, file)
     counts_add_up(routes, file)
+
+    // Their order doesn't change a sum.
     permutation_sum(reordered, routes, route => route.count_of(file))
   }
 }
